@@ -1,0 +1,25 @@
+# Notes
+
+## Open questions
+- **Is an answer to a skipped question worth a call?** The spec wants the pump on a farm with no
+  irrigated land caught, and also wants nobody called about a question they were rightly told to
+  skip. So the rules say which kind of skip each one is. After `ask if`, whatever was written is
+  ignored. After `only if`, an answer that says there is something contradicts the earlier answer,
+  and the call is about that contradiction. A blank, a 0 or a "none" there never leads to a call.
+- **What does a crop that isn't grown add to a total?** A question that an `only if` has ruled out
+  is left out of a sum, because the farmer's earlier answer says there is none, and the sheet shows
+  that answer. Any other blank leaves the sum unknown.
+- **Which form counts when a farm sent two?** Nothing says which is newer, so each is checked by
+  itself, and both go on the farm's one sheet.
+
+## Rules that must always hold
+1. Nobody is called about a question they were rightly told to skip. The one thing reported there
+   is an answer that contradicts an earlier one.
+2. A blank is never taken for zero, or for any other answer.
+3. When a blank leaves the route unknown, the questions that depend on it aren't held against the
+   farmer.
+4. Every required blank on the farmer's route, and every conflict, is on the farm's sheet, with the
+   earlier answers that made it a problem.
+5. A damaged or oversized form is never checked as if it were whole.
+6. Every file in the folder is either checked or listed as set aside, and a bad one doesn't stop
+   the rest.
