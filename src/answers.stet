@@ -1,0 +1,99 @@
+// Works out what a farmer meant by what was sent for one question.
+import unicode
+
+pub type Number = Decimal(6)
+pub type Amount = Number where it >= 0
+
+// The sort of answer that a question takes. A choice's options are in lower case.
+pub type Kind = text | number(Bounds) | one_of(List<Text>) | any_of(List<Text>)
+
+pub data Bounds { is_whole: Bool = false, low: Amount = 0, high: Amount? = none }
+
+pub type Answer = blank | unclear(Flaw) | words(Text) | amount(Amount) | choices(List<Text>)
+
+pub type Flaw = not_a_number | not_whole | too_low | too_high | not_an_option | several_answers
+
+// What people write to say that they have none of something.
+const words_for_nothing: List<Text> = [
+  "no", "none", "nil", "nothing", "n/a", "na", "not applicable", "0", "-", "--",
+]
+
+// Whether the answer can be relied on to choose a route or to find a conflict.
+pub fn Answer.is_clear(self) -> Bool { self is not (:blank | :unclear(_)) }
+
+// Whether the answer says that the farm has some of what the question asks about.
+pub fn Answer.says_something(self) -> Bool {
+  match self {
+    :blank | :unclear(_) => false
+    :words(words) => not means_nothing(words)
+    :amount(amount) => amount > 0
+    :choices(choices) => choices.any(choice => not means_nothing(choice))
+  }
+}
+
+fn means_nothing(words: Str) -> Bool { words_for_nothing.has(words.trim_suffix(".").lower_ascii()) }
+
+// Returns the values that were sent, trimmed, without the empty ones and the repeats.
+pub fn filled_in(sent: [Text]) -> List<Text> {
+  var values = Set<Text>()
+  for value in sent {
+    trimmed = unicode.trim(value)
+    if not trimmed.is_empty() { _ = values.add(trimmed) }
+  }
+
+  values.keys()
+}
+
+// Reads all the values that a form has for one question. Ticked boxes each send their own.
+pub fn interpret(kind: Kind, sent: [Text]) -> Answer {
+  values = filled_in(sent)
+  if values.is_empty() { return :blank }
+  if values.size > 1 and kind is not :any_of(_) { return :unclear(:several_answers) }
+
+  match kind {
+    :text => :words(values[0])
+    :number(bounds) => interpret_number(values[0], bounds)
+    :one_of(options) | :any_of(options) => interpret_choices(values, options)
+  }
+}
+
+fn interpret_choices(values: [Text], options: [Text]) -> Answer {
+  choices = values.map(value => value.lower_ascii())
+  if choices.all(choice => options.has(choice)) {
+    :choices(choices)
+  } else {
+    :unclear(:not_an_option)
+  }
+}
+
+fn interpret_number(value: Str, bounds: Bounds) -> Answer {
+  amount = parse_amount(value) else return :unclear(:not_a_number)
+  if bounds.is_whole and amount.round(0, :down) != amount { return :unclear(:not_whole) }
+  if amount < bounds.low { return :unclear(:too_low) }
+  if bounds.high is some(high) and amount > high { return :unclear(:too_high) }
+
+  :amount(amount)
+}
+
+// Reads a number such as 12, 0.5, .5 or 1,200.25.
+pub fn parse_amount(text: Str) -> Amount? {
+  (whole, after_point) = text.cut('.')
+  fraction = after_point else ""
+  digits = whole.replace(",", "")
+  if not is_digits(digits + fraction) { return none }
+  if whole.has(',') and not is_grouped_in_thousands(whole) { return none }
+
+  Amount.of(try Number.read("0{digits}.{fraction}0"))
+}
+
+fn is_digits(text: Str) -> Bool {
+  not text.is_empty() and text.bytes.all(byte => byte.is_digit())
+}
+
+// Any other comma may be a decimal comma, so dropping it could turn 1,5 acres into 15.
+fn is_grouped_in_thousands(whole: Str) -> Bool {
+  groups = whole.split(',').list()
+  1 <= groups[0].size <= 3
+    and not whole.starts_with("0")
+    and groups[1..].all(group => group.size == 3)
+}
