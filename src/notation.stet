@@ -1,0 +1,155 @@
+// Reads a rules file, whose notation README.md describes. Line breaks and indentation mean nothing.
+import scan { Scanner }
+import ./answers { Amount, Bounds, Kind }
+import ./questionnaire { Question, Questionnaire }
+
+const word_bytes = ascii_set_where(c => {
+  c is 'a'..='z' | 'A'..='Z' | '0'..='9' | '_' | '-' | '.' | '[' | ']'
+})
+
+const quote_or_line_end = ascii_set("\"\n")
+
+// `census` has all that has been read so far, and `section` is the one that new questions go in.
+type Parser { input: Scanner, census: Questionnaire, section: Section? = none }
+type Section { title: Text }
+
+// Fails with the first mistake, and its line and column.
+pub fn parse(text: Str) -> Questionnaire {
+  var parser = Parser {
+    input: scan.new(text.trim_prefix("\u{feff}"), scan.Comments { line: "#" }),
+    census: Questionnaire { title: "" },
+  }
+
+  parser.read_census()
+  parser.census
+}
+
+fn Parser.read_census(edit self) {
+  @expect_keyword("census")
+  @census.title = @read_quoted()
+  while @input.skip_to_token() is not none {
+    if @eat("section") {
+      @read_section()
+    } else if @eat("question") {
+      @read_question()
+    } else {
+      fail @input.error("expected `section` or `question`")
+    }
+  }
+
+  if @census.questions.is_empty() { fail @input.error("the census has no questions") }
+}
+
+fn Parser.read_section(edit self) {
+  title = @read_quoted()
+  @section = Section { title }
+}
+
+fn Parser.read_question(edit self) {
+  start = @next_offset()
+  name = @read_word("the question's name")
+  if not name[0].is_letter() {
+    fail @input.error_at(start, "a name has to begin with a letter")
+  }
+
+  if @census.find(name) is not none {
+    fail @input.error_at(start, "there's already a question named `{name}`")
+  }
+
+  prompt = @read_quoted()
+  kind = @read_kind()
+  var question = Question { name, prompt, kind }
+  if @section is some(section) { question.section = section.title }
+  while @read_detail(edit question) {}
+  @census.questions.push(question)
+}
+
+// Reads one of the details that may follow a question's kind. Returns false if there are no more.
+fn Parser.read_detail(edit self, edit question: Question) -> Bool {
+  start = @next_offset()
+  if @eat("optional") {
+    question.is_required = false
+  } else if @eat("contact") {
+    question.is_contact = true
+  } else if @eat("farm") {
+    @expect_keyword("id")
+    if @census.questions.any(earlier => earlier.is_farm_id) {
+      fail @input.error_at(start, "another question is already the farm id")
+    }
+
+    question.is_farm_id = true
+  } else {
+    return false
+  }
+
+  true
+}
+
+fn Parser.read_kind(edit self) -> Kind {
+  if @eat("text") { return :text }
+  if @eat("yes/no") { return :one_of(["yes", "no"]) }
+  if @eat("one") { return :one_of(@read_options()) }
+  if @eat("any") { return :any_of(@read_options()) }
+
+  is_whole = @eat("whole")
+  if not @eat("number") {
+    fail @input.error("expected `text`, `yes/no`, `one of`, `any of`, `number` or `whole number`")
+  }
+
+  var bounds = Bounds { is_whole }
+  if @eat("from") { bounds.low = @read_amount() }
+  if @eat("to") {
+    start = @next_offset()
+    high = @read_amount()
+    if high < bounds.low {
+      fail @input.error_at(start, "the range ends before it begins")
+    }
+
+    bounds.high = high
+  }
+
+  :number(bounds)
+}
+
+fn Parser.read_options(edit self) -> List<Text> {
+  @expect_keyword("of")
+  var options = List<Text>()
+  loop {
+    start = @next_offset()
+    option = @read_word("an option").lower_ascii()
+    if options.has(option) { fail @input.error_at(start, "`{option}` is listed twice") }
+    options.push(option)
+    if not @input.eat_token(",") { return options }
+  }
+}
+
+fn Parser.read_amount(edit self) -> Amount {
+  start = @next_offset()
+  word = @read_word("a number")
+  answers.parse_amount(word) else fail @input.error_at(start, "expected a number")
+}
+
+fn Parser.read_quoted(edit self) -> Text {
+  if not @input.eat_token("\"") { fail @input.error("expected text in double quotes") }
+  text: Text = @input.eat_until_one_of(quote_or_line_end)
+  if not @input.eat("\"") { fail @input.error("expected a closing quote on this line") }
+  text
+}
+
+fn Parser.read_word(edit self, expected: Str) -> Text {
+  word: Text = @input.eat_word(word_bytes)
+  if word.is_empty() { fail @input.error("expected {expected}") }
+  word
+}
+
+fn Parser.eat(edit self, keyword: Str) -> Bool { @input.eat_keyword(keyword, word_bytes) }
+
+fn Parser.expect_keyword(edit self, keyword: Str) {
+  if not @eat(keyword) { fail @input.error("expected `{keyword}`") }
+}
+
+// Returns where the next word starts, for a message about it.
+fn Parser.next_offset(edit self) -> Size {
+  _ = @input.skip_to_token()
+  @input.offset()
+}
