@@ -1,7 +1,10 @@
 // Reads a rules file, whose notation README.md describes. Line breaks and indentation mean nothing.
 import scan { Scanner }
 import ./answers { Amount, Bounds, Kind }
-import ./questionnaire { Question, Questionnaire }
+import ./questionnaire {
+  Alternative, ChoiceTest, Comparison, Condition, Conflict, Gate, Operator, Question, Questionnaire,
+  Sum, Test,
+}
 
 const word_bytes = ascii_set_where(c => {
   c is 'a'..='z' | 'A'..='Z' | '0'..='9' | '_' | '-' | '.' | '[' | ']'
@@ -11,7 +14,7 @@ const quote_or_line_end = ascii_set("\"\n")
 
 // `census` has all that has been read so far, and `section` is the one that new questions go in.
 type Parser { input: Scanner, census: Questionnaire, section: Section? = none }
-type Section { title: Text }
+type Section { title: Text, gates: List<Gate> }
 
 // Fails with the first mistake, and its line and column.
 pub fn parse(text: Str) -> Questionnaire {
@@ -32,8 +35,10 @@ fn Parser.read_census(edit self) {
       @read_section()
     } else if @eat("question") {
       @read_question()
+    } else if @eat("conflict") {
+      @read_conflict()
     } else {
-      fail @input.error("expected `section` or `question`")
+      fail @input.error("expected `section`, `question` or `conflict`")
     }
   }
 
@@ -42,7 +47,16 @@ fn Parser.read_census(edit self) {
 
 fn Parser.read_section(edit self) {
   title = @read_quoted()
-  @section = Section { title }
+  var gates = List<Gate>()
+  while @read_gate() is some(gate) { gates.push(gate) }
+  @section = Section { title, gates }
+}
+
+fn Parser.read_conflict(edit self) {
+  message = @read_quoted()
+  @expect_keyword("if")
+  condition = @read_condition()
+  @census.conflicts.push(Conflict { message, condition })
 }
 
 fn Parser.read_question(edit self) {
@@ -59,7 +73,11 @@ fn Parser.read_question(edit self) {
   prompt = @read_quoted()
   kind = @read_kind()
   var question = Question { name, prompt, kind }
-  if @section is some(section) { question.section = section.title }
+  if @section is some(section) {
+    question.section = section.title
+    question.gates = section.gates
+  }
+
   while @read_detail(edit question) {}
   @census.questions.push(question)
 }
@@ -67,7 +85,9 @@ fn Parser.read_question(edit self) {
 // Reads one of the details that may follow a question's kind. Returns false if there are no more.
 fn Parser.read_detail(edit self, edit question: Question) -> Bool {
   start = @next_offset()
-  if @eat("optional") {
+  if @read_gate() is some(gate) {
+    question.gates.push(gate)
+  } else if @eat("optional") {
     question.is_required = false
   } else if @eat("contact") {
     question.is_contact = true
@@ -121,6 +141,95 @@ fn Parser.read_options(edit self) -> List<Text> {
     options.push(option)
     if not @input.eat_token(",") { return options }
   }
+}
+
+fn Parser.read_gate(edit self) -> Gate? {
+  is_only = @eat("only")
+  if not is_only and not @eat("ask") { return none }
+
+  @expect_keyword("if")
+  Gate { kind: if is_only { :only_if } else { :ask_if }, condition: @read_condition() }
+}
+
+fn Parser.read_condition(edit self) -> Condition {
+  var alternatives = List<Alternative>()
+  loop {
+    var tests: List<Test> = [@read_test()]
+    while @eat("and") { tests.push(@read_test()) }
+    alternatives.push(Alternative { tests })
+    if not @eat("or") { return Condition { alternatives } }
+  }
+}
+
+// The kind of the question that a test begins with says what sort of test it is.
+fn Parser.read_test(edit self) -> Test {
+  before = @input
+  question = @read_reference()
+  match copy @census.questions[question].kind {
+    :one_of(options) => {
+      @expect_keyword("is")
+      is_chosen = not @eat("not")
+      :choice(ChoiceTest { question, option: @read_option_among(options), is_chosen })
+    }
+    :any_of(options) => {
+      is_chosen = @eat("has")
+      if not is_chosen and not @eat("lacks") { fail @input.error("expected `has` or `lacks`") }
+      :choice(ChoiceTest { question, option: @read_option_among(options), is_chosen })
+    }
+    :number(_) | :text => {
+      @input = before
+      :comparison(Comparison { left: @read_sum(), operator: @read_operator(), right: @read_sum() })
+    }
+  }
+}
+
+fn Parser.read_option_among(edit self, options: [Text]) -> Text {
+  start = @next_offset()
+  option = @read_word("an option").lower_ascii()
+  if not options.has(option) {
+    fail @input.error_at(start, "expected one of {options.join(", ")}")
+  }
+
+  option
+}
+
+fn Parser.read_operator(edit self) -> Operator {
+  for operator in Operator.all {
+    if @input.eat_token(operator.symbol) { return operator }
+  }
+
+  fail @input.error("expected =, !=, <, <=, > or >=")
+}
+
+fn Parser.read_sum(edit self) -> Sum {
+  var sum = Sum {}
+  loop {
+    if @input.skip_to_token() is some(byte) and byte.is_letter() {
+      sum.questions.push(@read_number_reference())
+    } else {
+      sum.constants.push(@read_amount())
+    }
+
+    if not @input.eat_token("+") { return sum }
+  }
+}
+
+fn Parser.read_number_reference(edit self) -> Size {
+  start = @next_offset()
+  position = @read_reference()
+  question = @census.questions[position]
+  if question.kind is not :number(_) {
+    fail @input.error_at(start, "`{question.name}` isn't a number, so it can't be compared")
+  }
+
+  position
+}
+
+// A question isn't in the census until its gates are read, so no route can depend on itself.
+fn Parser.read_reference(edit self) -> Size {
+  start = @next_offset()
+  name = @read_word("a question's name")
+  @census.find(name) else fail @input.error_at(start, "no earlier question is named `{name}`")
 }
 
 fn Parser.read_amount(edit self) -> Amount {

@@ -55,3 +55,69 @@ test "a mistake in a question is reported with its place" {
   expect mistake(`question a "" text farm id question b "" text farm id`)
     == "47: another question is already the farm id"
 }
+
+const basics =
+  `question wet "" yes/no question crops "" any of rice, oats ` + `question acres "" number`
+
+fn condition_of(words: Str) -> Condition {
+  parse("census \"\" {basics} conflict \"\" if {words}").conflicts[0].condition
+}
+
+fn chosen(question: Size, option: Str, is_chosen: Bool = true) -> Test {
+  :choice(ChoiceTest { question, option, is_chosen })
+}
+
+test "`and` binds more tightly than `or`" {
+  expect condition_of(
+    "wet is yes and crops has Rice or wet is not yes and crops lacks oats"
+  ).alternatives
+    == [
+      Alternative { tests: [chosen(0, "yes"), chosen(1, "rice")] },
+      Alternative { tests: [chosen(0, "yes", false), chosen(1, "oats", false)] },
+    ]
+}
+
+test "sums are compared" {
+  (symbol, operator) = each(
+    ("<", Operator.below),
+    ("<=", Operator.at_most),
+    (">", Operator.above),
+    (">=", Operator.at_least),
+    ("=", Operator.equal),
+    ("!=", Operator.unequal),
+  )
+  left = Sum { questions: [2], constants: [0.5] }
+  expect condition_of("acres + 0.5 {symbol} 9").alternatives[0].tests
+    == [:comparison(Comparison { left, operator, right: Sum { constants: [9] } })]
+}
+
+test "a section's gates go on each of its questions, and no further" {
+  census = parse("""
+    census "" {basics}
+    section "Water" only if wet is yes
+    question pump "" text ask if acres > 5
+    question well "" text
+    section "Help"
+    question hands "" number
+    """)
+  expect census.questions[3..].map(question => question.gates.map(gate => gate.kind))
+    == [[:only_if, :ask_if], [:only_if], []]
+  expect census.questions[4].gates[0].condition == condition_of("wet is yes")
+}
+
+fn gate_mistake(words: Str) -> Text {
+  mistake("{basics} question note \"\" text question me \"\" number\n{words}")
+}
+
+test "a mistake in a condition is reported with its place" {
+  expect gate_mistake("ask if me > 0") == "8: no earlier question is named `me`"
+  expect gate_mistake("ask if 1 > 0") == "8: no earlier question is named `1`"
+  expect gate_mistake("ask wet is no") == "5: expected `if`"
+  expect gate_mistake("ask if wet is maybe") == "15: expected one of yes, no"
+  expect gate_mistake("ask if wet > 0") == "12: expected `is`"
+  expect gate_mistake("ask if crops is rice") == "14: expected `has` or `lacks`"
+  expect gate_mistake("ask if acres is 5") == "14: expected =, !=, <, <=, > or >="
+  expect gate_mistake("ask if note = 5") == "8: `note` isn't a number, so it can't be compared"
+  expect gate_mistake("ask if acres > wet") == "16: `wet` isn't a number, so it can't be compared"
+  expect gate_mistake("ask if acres > 1 and") == "21: expected a question's name"
+}

@@ -1,17 +1,51 @@
 // The rules of one census, as notation.stet reads them.
-import ./answers { Kind }
+import ./answers { Amount, Kind }
 
-pub data Questionnaire { title: Text, questions: List<Question> = [] }
+pub data Questionnaire {
+  title: Text,
+  questions: List<Question> = [],
+  conflicts: List<Conflict> = [],
+}
 
-// `name` is the name of the form's field.
+// `name` is the name of the form's field. The question is asked if all of its gates are open, and
+// they only name earlier questions.
 pub data Question {
   name: Text,
   prompt: Text,
   kind: Kind,
   section: Text? = none,
+  gates: List<Gate> = [],
   is_required: Bool = true,
   is_farm_id: Bool = false,
   is_contact: Bool = false,
+}
+
+// A closed `ask if` gate only spares the farmer the question. A closed `only if` gate means that
+// the farm has none of what the question asks about.
+pub data Gate { kind: GateKind, condition: Condition }
+pub type GateKind = ask_if | only_if
+
+// Answers that can't all be right.
+pub data Conflict { message: Text, condition: Condition }
+
+// A condition is alternatives joined by `or`, and each of those is tests joined by `and`.
+pub data Condition { alternatives: List<Alternative> }
+pub data Alternative { tests: List<Test> }
+pub type Test = choice(ChoiceTest) | comparison(Comparison)
+
+// Here and in a Sum, a question is named by its position in the questionnaire.
+pub data ChoiceTest { question: Size, option: Text, is_chosen: Bool }
+pub data Comparison { left: Sum, operator: Operator, right: Sum }
+pub data Sum { questions: List<Size> = [], constants: List<Amount> = [] }
+
+// A symbol comes before any other that it begins with, since the first that matches is taken.
+pub table Operator | symbol: Str {
+  at_most          | "<="
+  at_least         | ">="
+  below            | "<"
+  above            | ">"
+  equal            | "="
+  unequal          | "!="
 }
 
 // Returns the position of the question that has this name.
