@@ -1,0 +1,22 @@
+import ./answers { Answer }
+import ./questionnaire { Questionnaire }
+
+// Reads answers that are written as in "crops=rice crops=oats acres=5".
+pub fn sent_for(census: Questionnaire, pairs: Str) -> List<List<Text>> {
+  var sent = List.filled(census.questions.size, List<Text>())
+  for pair in pairs.words() {
+    (name, some(value)) = pair.cut('=') else panic("a pair has an =")
+    sent[census.find(name) else panic("the test names a question")].push(value)
+  }
+
+  sent
+}
+
+pub fn answers_for(census: Questionnaire, pairs: Str) -> List<Answer> {
+  var given = List<Answer>()
+  for at, values in sent_for(census, pairs) {
+    given.push(answers.interpret(census.questions[at].kind, values))
+  }
+
+  given
+}

@@ -1,0 +1,114 @@
+// Walks the route that a farmer should have taken through the questionnaire.
+import ./answers { Answer }
+import ./questionnaire {
+  Alternative, ChoiceTest, Comparison, Condition, Gate, Operator, Question, Sum, Test,
+}
+
+// Whether a question, a condition or a test applies to a farm.
+// - ruled_out: the farm's answers say that it doesn't.
+// - skipped: it rests on a question that the farmer was spared, so nothing follows from it.
+// - unknown: it rests on an answer that's blank or unclear.
+pub type Verdict = ruled_out | skipped | unknown | applies
+
+// A route has one step for each question, including those that it passes over.
+pub data Step { verdict: Verdict, answer: Answer }
+
+pub fn walk(questions: [Question], given: [Answer]) -> List<Step> {
+  require given.size == questions.size
+
+  var route = List<Step>()
+  for at, question in questions {
+    route.push(Step { verdict: question_verdict(question, route), answer: given[at] })
+  }
+
+  route
+}
+
+pub fn question_verdict(question: Question, route: [Step]) -> Verdict {
+  all_of(question.gates.map(gate => gate_verdict(gate, route)))
+}
+
+pub fn gate_verdict(gate: Gate, route: [Step]) -> Verdict {
+  verdict = condition_verdict(gate.condition, route)
+  if gate.kind == :ask_if and verdict == :ruled_out { :skipped } else { verdict }
+}
+
+pub fn condition_verdict(condition: Condition, route: [Step]) -> Verdict {
+  any_of(condition.alternatives.map(alternative => alternative_verdict(alternative, route)))
+}
+
+pub fn alternative_verdict(alternative: Alternative, route: [Step]) -> Verdict {
+  all_of(alternative.tests.map(test => test_verdict(test, route)))
+}
+
+pub fn test_verdict(test: Test, route: [Step]) -> Verdict {
+  match test {
+    :choice(choice) => choice_verdict(choice, route[choice.question])
+    :comparison(comparison) => comparison_verdict(comparison, route)
+  }
+}
+
+fn all_of(verdicts: [Verdict]) -> Verdict {
+  if verdicts.has(:ruled_out) { return :ruled_out }
+  if verdicts.has(:skipped) { return :skipped }
+  if verdicts.has(:unknown) { :unknown } else { :applies }
+}
+
+fn any_of(verdicts: [Verdict]) -> Verdict {
+  if verdicts.has(:applies) { return :applies }
+  if verdicts.has(:unknown) { return :unknown }
+  if verdicts.has(:skipped) { :skipped } else { :ruled_out }
+}
+
+// What later questions inherit from this one. Its answer may only be used if this is `applies`.
+fn Step.standing(self) -> Verdict {
+  if @verdict == :applies and not @answer.is_clear() { :unknown } else { @verdict }
+}
+
+fn choice_verdict(choice: ChoiceTest, step: Step) -> Verdict {
+  if step.standing() != :applies { return step.standing() }
+
+  is_chosen = step.answer is :choices(choices) and choices.has(choice.option)
+  if is_chosen == choice.is_chosen { :applies } else { :ruled_out }
+}
+
+fn comparison_verdict(comparison: Comparison, route: [Step]) -> Verdict {
+  Comparison { left, operator, right } = comparison
+  if has_standing(left, route, :skipped) or has_standing(right, route, :skipped) { return :skipped }
+  if has_standing(left, route, :unknown) or has_standing(right, route, :unknown) { return :unknown }
+  if not holds(total(left, route), operator, total(right, route)) { return :ruled_out }
+
+  // A farm with no irrigation doesn't irrigate "more than 0 acres". But nor is it one that
+  // irrigates "less than 5 acres", to be asked what those are.
+  if is_all_ruled_out(left, route) or is_all_ruled_out(right, route) { :skipped } else { :applies }
+}
+
+fn has_standing(sum: Sum, route: [Step], standing: Verdict) -> Bool {
+  sum.questions.any(question => route[question].standing() == standing)
+}
+
+fn is_all_ruled_out(sum: Sum, route: [Step]) -> Bool {
+  not sum.questions.is_empty() and not has_standing(sum, route, :applies)
+}
+
+// The total is in an Amount's smallest units, and is wide enough for any number of them.
+fn total(sum: Sum, route: [Step]) -> i128 {
+  sum.constants.sum(constant => i128(constant.units))
+    + sum.questions.sum(question => i128(route[question].units_counted()))
+}
+
+// A question that's ruled out adds nothing. The caller has dealt with the skipped and the unknown.
+fn Step.units_counted(self) -> Int {
+  if @verdict == :applies and @answer is :amount(amount) { amount.units } else { 0 }
+}
+
+fn holds(left: i128, operator: Operator, right: i128) -> Bool {
+  match operator {
+    :below => left < right
+    :at_most => left <= right
+    :equal => left == right
+    :unequal => left != right
+    :at_least => left >= right
+    :above => left > right
+  }
+}
