@@ -52,3 +52,11 @@ pub table Operator | symbol: Str {
 pub fn Questionnaire.find(self, name: Str) -> Size? {
   @questions.find_where(question => question.name == name)
 }
+
+// Returns the positions of the questions that a test reads.
+pub fn Test.questions(self) -> List<Size> {
+  match self {
+    :choice(choice) => [choice.question]
+    :comparison(comparison) => comparison.left.questions + comparison.right.questions
+  }
+}
