@@ -20,3 +20,14 @@ pub fn answers_for(census: Questionnaire, pairs: Str) -> List<Answer> {
 
   given
 }
+
+// Writes a form as a browser sends it, from pairs such as "acres=5".
+pub fn form_of(pairs: Str) -> Text {
+  var form = ""
+  for pair in pairs.words() {
+    (name, some(value)) = pair.cut('=') else panic("a pair has an =")
+    form.add("--XyZ\r\nContent-Disposition: form-data; name=\"{name}\"\r\n\r\n{value}\r\n")
+  }
+
+  form + "--XyZ--\r\n"
+}

@@ -1,0 +1,109 @@
+// Opens a saved form, and refuses one that's oversized or damaged.
+import ./splitter { Part, Splitter }
+
+pub type Cap = Size where it >= 1
+pub data Caps { form_bytes: Cap, parts: Cap, part_bytes: Cap }
+
+// Why a form is set aside.
+pub type Refusal =
+  | too_large(Cap)
+  | too_many_parts(Cap)
+  | part_too_large(Cap)
+  | not_a_form
+  | cut_short
+  | broken_boundaries
+  | unnamed_part
+  | unknown_encoding
+  | malformed(Text)  // with Go's reason
+
+// Returns the parts of a saved form, which is a multipart body with or without its HTTP headers.
+pub fn open(saved: [u8], caps: Caps) -> List<Part> {
+  if saved.size > caps.form_bytes { fail Refusal.too_large(caps.form_bytes) }
+
+  parts = split_within(find_body(saved), caps)
+  if parts.any(part => part.name.is_empty()) { fail Refusal.unnamed_part }
+  if not parts.all(part => is_plain(part.encoding)) { fail Refusal.unknown_encoding }
+
+  parts
+}
+
+type Body { content: [u8], boundary: List<u8> }
+
+fn find_body(saved: [u8]) -> Body {
+  if saved.strip_prefix("--") is some(rest) {
+    return Body { content: saved, boundary: rest.cut('\n').0.trim_end() }
+  }
+
+  (headers, content) = cut_headers(saved) else fail Refusal.not_a_form
+  content_type = header(headers, "Content-Type") else fail Refusal.not_a_form
+  boundary = Splitter.boundary(content_type) catch e { fail Refusal.malformed(e.message) }
+  if header(headers, "Content-Length")?.to_int() is some(length) and content.size < length {
+    fail Refusal.cut_short
+  }
+
+  Body { content, boundary }
+}
+
+// Returns what comes before the first empty line, and what comes after it.
+fn cut_headers(saved: [u8]) -> ([u8], [u8])? {
+  var rest = saved
+  loop {
+    (line, some(after)) = rest.cut('\n') else return none
+    if line.trim().is_empty() { return (saved[..saved.size - rest.size], after) }
+    rest = after
+  }
+}
+
+fn header(headers: [u8], name: Str) -> [u8]? {
+  line = try headers.split('\n').first_where(line => is_header(line, name))
+  line[name.size + 1..].trim()
+}
+
+fn is_header(line: [u8], name: Str) -> Bool {
+  line.cut(':') is (before, some(_)) and before.equals_no_case_ascii(name)
+}
+
+// Go is asked for one part and one byte more than the caps allow, so that going over them shows.
+fn split_within(body: Body, caps: Caps) -> List<Part> {
+  expected_count = count_parts(body)
+  parts = Splitter.split(body.content, body.boundary, caps.parts + 1, caps.part_bytes + 1) catch e {
+    fail Refusal.malformed(e.message)
+  }
+
+  if parts.size > caps.parts { fail Refusal.too_many_parts(caps.parts) }
+  if parts.any(part => part.content.size > caps.part_bytes) {
+    fail Refusal.part_too_large(caps.part_bytes)
+  }
+
+  if parts.size != expected_count { fail Refusal.broken_boundaries }
+
+  parts
+}
+
+// Counts the parts by their lines, since Go can lose some without an error, and their answers would
+// then look blank. It ignores what's before the first boundary and after the last, takes a form
+// that ends among a part's headers for a whole one, and joins two parts if their boundary is
+// garbled.
+fn count_parts(body: Body) -> Int {
+  opening = concat(["--", body.boundary])
+  closing = concat([opening, "--"])
+  content = body.content.trim()
+  if content.cut('\n').0.trim_end() != opening { fail Refusal.broken_boundaries }
+
+  var openings = 0, dispositions = 0, is_closed = false
+  for line in content.split('\n') {
+    if is_closed { fail Refusal.broken_boundaries }
+    is_closed = line.trim_end() == closing
+    if line.trim_end() == opening { openings += 1 }
+    if is_header(line, "Content-Disposition") { dispositions += 1 }
+  }
+
+  if not is_closed { fail Refusal.cut_short }
+  if dispositions != openings { fail Refusal.broken_boundaries }
+
+  openings
+}
+
+fn is_plain(encoding: [u8]) -> Bool {
+  ["", "7bit", "8bit", "binary"].any(name => encoding.equals_no_case_ascii(name))
+}
