@@ -14,6 +14,8 @@ pub type Refusal =
   | broken_boundaries
   | unnamed_part
   | unknown_encoding
+  | no_known_field
+  | not_utf8(Text)   // with the question's name
   | malformed(Text)  // with Go's reason
 
 // Returns the parts of a saved form, which is a multipart body with or without its HTTP headers.

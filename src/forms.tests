@@ -1,0 +1,43 @@
+import ./helpers { form_of }
+import ./notation
+
+const roomy = Caps { form_bytes: 10_000, parts: 20, part_bytes: 100 }
+
+fn small_census() -> Questionnaire {
+  notation.parse("""
+    census "Test"
+    question id "" text farm id
+    question crops "" any of rice, oats
+    question oats "" number only if crops has oats
+    """)
+}
+
+fn checked(pairs: Str) -> CheckedForm { check(small_census(), form_of(pairs), roomy) }
+
+test "parts are matched to questions by name, in any order" {
+  form = checked("oats=4 crops=rice submit=Send id=F1 crops=oats")
+  expect form.sent == [["F1"], ["rice", "oats"], ["4"]]
+  expect form.findings == [] and form.unknown_fields == ["submit"]
+}
+
+test "a field that's absent is as blank as an empty one" {
+  expect checked("id=F1 crops=oats {each("", "oats=")}").findings
+    == [Finding { problem: :missing(2), causes: [1] }]
+}
+
+test "a form for some other survey is refused" {
+  expect checked("cows=4") fails Refusal.no_known_field
+}
+
+test "an answer has to be UTF-8, but an attachment needn't be" {
+  garbled = form_of("id=? crops=rice").bytes.replace("?", [0xff])
+  expect check(small_census(), garbled, roomy) fails Refusal.not_utf8("id")
+
+  with_photo = form_of("id=F1 crops=rice photo=?").bytes.replace("?", [0xff])
+  expect check(small_census(), with_photo, roomy).findings == []
+}
+
+test "only a real answer identifies a farm" {
+  expect checked("id=F1").farm_id(small_census()) == "F1"
+  expect checked(each("id=", "id=n/a", "id=F1 id=F2")).farm_id(small_census()) is none
+}
