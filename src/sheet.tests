@@ -1,0 +1,85 @@
+import ./helpers { form_of }
+import ./notation
+import ./submission { Caps }
+
+const rules = """
+  census "Test"
+  question phone "Phone" text optional contact
+  question acres "Acres?" number to 1000.5
+  section "Water"
+  question wet "Any irrigation?" yes/no
+  question wet_acres "Irrigated acres?" whole number from 1 only if wet is yes
+  question pump "Pump?" text only if wet is yes
+  conflict "Too much is irrigated." if wet_acres > acres
+  """
+
+fn sheet_for(pairs: Str) -> Text {
+  census = notation.parse(rules)
+  caps = Caps { form_bytes: 10_000, parts: 20, part_bytes: 100 }
+  write(census, "a.form", forms.check(census, form_of(pairs), caps))
+}
+
+test "a contradiction shows both answers" {
+  expect sheet_for("phone=555 acres=9 wet=No pump=diesel") == """
+    Form: a.form
+    Phone: 555
+
+    [ ] CONFLICT: an earlier answer rules this one out.
+          Q5 (Water) Pump?
+            Answered: "diesel"
+        Ruled out by:
+          Q3 (Water) Any irrigation?
+            Answered: "No"
+
+    """
+}
+
+test "a blank shows why it was asked, and a conflict shows what it compared" {
+  expect sheet_for("acres=9 wet=yes wet_acres=10") == """
+    Form: a.form
+    Phone: (blank)
+
+    [ ] MISSING: a required question was left blank.
+          Q5 (Water) Pump?
+            Expected: text
+        Asked because of:
+          Q3 (Water) Any irrigation?
+            Answered: "yes"
+
+    [ ] CONFLICT: Too much is irrigated.
+          Q2 Acres?
+            Answered: "9"
+          Q4 (Water) Irrigated acres?
+            Answered: "10"
+
+    """
+}
+
+test "what couldn't be checked is a note, and not a point to settle" {
+  expect sheet_for("phone=555 acres=ten wet=no wet=yes cows=4") == """
+    Form: a.form
+    Phone: 555
+
+    [ ] UNCLEAR: the answer can't be read as a number.
+          Q2 Acres?
+            Answered: "ten"
+            Expected: a number from 0 to 1,000.5
+        Asked of every farm.
+
+    [ ] UNCLEAR: the form has more than one answer.
+          Q3 (Water) Any irrigation?
+            Answered: "no, yes"
+            Expected: one of yes, no
+        Asked of every farm.
+
+    Not checked, since a blank or unclear answer leaves the route unknown: Q4, Q5
+
+    Ignored, since the rules have no such field: cows
+
+    """
+}
+
+test "a farmer's text can't add lines to a sheet, or flood it" {
+  expect shown("a\r\n[ ] b\u{1b}[2J\r") == "a [ ] b\u{fffd}[2J\u{fffd}"
+  expect shown("é".repeat(500)) == "é".repeat(159) + "…"
+}
