@@ -73,6 +73,8 @@ fn reason(refusal: Refusal) -> Text {
     :too_large(cap) => "oversized: it has more than {cap.with_noun("byte")}"
     :too_many_parts(cap) => "oversized: it has more than {cap.with_noun("part")}"
     :part_too_large(cap) => "oversized: a part has more than {cap.with_noun("byte")}"
+    :unreadable(error) => "it can't be read: {error}"
+    :not_a_file => "it's a folder, a link or something else that isn't a plain file"
     :not_a_form => "it isn't a saved form"
     :no_known_field => "it has none of this census's questions"
     :cut_short => "damaged: it's cut short"

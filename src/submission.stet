@@ -1,4 +1,5 @@
 // Opens a saved form, and refuses one that's oversized or damaged.
+import system { FsError }
 import ./splitter { Part, Splitter }
 
 pub type Cap = Size where it >= 1
@@ -9,6 +10,8 @@ pub type Refusal =
   | too_large(Cap)
   | too_many_parts(Cap)
   | part_too_large(Cap)
+  | unreadable(FsError)
+  | not_a_file
   | not_a_form
   | cut_short
   | broken_boundaries
