@@ -88,6 +88,18 @@ test "nothing is checked without good rules and a folder" with scenarios {
   })
 }
 
+const sample_rules: [u8] = embed "../sample/census.rules"
+const sample_forms = embed "../sample/forms/"
+const sample_sheets: [u8] = embed "../sample/sheets.txt"
+
+test "the sample census gives the sample sheets" with scenarios {
+  with_tool(() => {
+    write_file("sample/rules", sample_rules)
+    for (name, saved) in sample_forms { write_file("sample/forms/{name}", saved) }
+    expect run_command("sample/rules sample/forms").stdout == sample_sheets.utf8()
+  })
+}
+
 test "a reader that goes away ends the tool with 141" with scenarios {
   with_tool(() => {
     process = start_command("rules forms")
