@@ -71,6 +71,10 @@ test "each cap can be set" with scenarios {
     expect run_command("rules forms --max-part-bytes 5").stdout
       .contains("a part has more than 5 bytes")
     expect run_command("rules forms --max-parts 3 --max-part-bytes 6").exit_code == 0
+    for cap in ["form-bytes", "parts", "part-bytes"] {
+      expect run_command("rules forms --max-{cap} {Int.max_value()}").exit_code == 0
+    }
+
     expect run_command("rules forms --max-parts 0").exit_code == 2
   })
 }

@@ -2,7 +2,7 @@
 import system { FsError }
 import ./splitter { Part, Splitter }
 
-pub type Cap = Size where it >= 1
+pub type Cap = Int where it >= 1
 pub data Caps { form_bytes: Cap, parts: Cap, part_bytes: Cap }
 
 // Why a form is set aside.
@@ -69,9 +69,12 @@ fn is_header(line: [u8], name: Str) -> Bool {
 }
 
 // Go is asked for one part and one byte more than the caps allow, so that going over them shows.
+// A cap may be the largest Int, but neither number can be over the size of the body.
 fn split_within(body: Body, caps: Caps) -> List<Part> {
   expected_count = count_parts(body)
-  parts = Splitter.split(body.content, body.boundary, caps.parts + 1, caps.part_bytes + 1) catch e {
+  part_count = min(caps.parts, body.content.size) + 1
+  part_bytes = min(caps.part_bytes, body.content.size) + 1
+  parts = Splitter.split(body.content, body.boundary, part_count, part_bytes) catch e {
     fail Refusal.malformed(e.message)
   }
 
