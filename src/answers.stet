@@ -23,6 +23,8 @@ pub fn Answer.is_clear(self) -> Bool { self is not (:blank | :unclear(_)) }
 
 // Whether the answer says that the farm has some of what the question asks about.
 pub fn Answer.says_something(self) -> Bool {
+  claim if self is :blank | :unclear(_) or self == :amount(0) { not result }
+
   match self {
     :blank | :unclear(_) => false
     :words(words) => not means_nothing(words)
@@ -35,8 +37,12 @@ fn means_nothing(words: Str) -> Bool { words_for_nothing.has(words.trim_suffix("
 
 // Returns the values that were sent, trimmed, without the empty ones and the repeats.
 pub fn filled_in(sent: [Text]) -> List<Text> {
+  claim result.is_empty() == sent.all(value => unicode.trim(value).is_empty())
+
   var values = Set<Text>()
-  for value in sent {
+  for at, value in sent {
+    invariant values.is_empty() == sent[..at].all(earlier => unicode.trim(earlier).is_empty())
+
     trimmed = unicode.trim(value)
     if not trimmed.is_empty() { _ = values.add(trimmed) }
   }
@@ -46,6 +52,9 @@ pub fn filled_in(sent: [Text]) -> List<Text> {
 
 // Reads all the values that a form has for one question. Ticked boxes each send their own.
 pub fn interpret(kind: Kind, sent: [Text]) -> Answer {
+  // An answer is blank exactly when nothing but spaces was sent.
+  claim (result == :blank) == sent.all(value => unicode.trim(value).is_empty())
+
   values = filled_in(sent)
   if values.is_empty() { return :blank }
   if values.size > 1 and kind is not :any_of(_) { return :unclear(:several_answers) }

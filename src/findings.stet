@@ -17,6 +17,25 @@ pub data Finding { problem: Problem, causes: Causes }
 pub fn find(census: Questionnaire, steps: [Step]) -> List<Finding> {
   require steps.size == census.questions.size
 
+  // Only real problems are reported, and none is left out.
+  claim every finding in result { is_problem(census, steps, finding.problem) }
+  claim every problem: Problem {
+    if is_problem(census, steps, problem) {
+      any finding in result { finding.problem == problem }
+    }
+  }
+
+  // Nobody is called about a question that they were spared, or whose route is unknown. Nor about
+  // one that was ruled out, unless they gave an answer to it other than 0.
+  claim every finding in result {
+    if question_of(finding.problem) is some(at) {
+      steps[at].verdict is not (:skipped | :unknown)
+        and if steps[at].verdict == :ruled_out {
+          steps[at].answer is not (:blank | :unclear(_)) and steps[at].answer != :amount(0)
+        }
+    }
+  }
+
   known = causes.of_questions(census.questions, steps)
   var found = List<Finding>()
   for at, question in census.questions {
@@ -43,5 +62,28 @@ fn problem_with(at: Size, question: Question, step: Step) -> Problem? {
     (:applies, :unclear(flaw)) => :unclear(at, flaw)
     (:ruled_out, answer) if answer.says_something() => :contradiction(at)
     else => none
+  }
+}
+
+spec fn is_problem(census: Questionnaire, steps: [Step], problem: Problem) -> Bool {
+  match problem {
+    :missing(at) => at < steps.size
+      and at < census.questions.size
+      and steps[at].verdict == :applies
+      and steps[at].answer == :blank
+      and census.questions[at].is_required
+    :unclear(at, flaw) =>
+      at < steps.size and steps[at].verdict == :applies and steps[at].answer == :unclear(flaw)
+    :contradiction(at) =>
+      at < steps.size and steps[at].verdict == :ruled_out and steps[at].answer.says_something()
+    :conflict(at) => at < census.conflicts.size
+      and route.condition_verdict(census.conflicts[at].condition, steps) == :applies
+  }
+}
+
+spec fn question_of(problem: Problem) -> Int? {
+  match problem {
+    :missing(at) | :unclear(at, _) | :contradiction(at) => at
+    :conflict(_) => none
   }
 }

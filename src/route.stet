@@ -15,6 +15,11 @@ pub data Step { verdict: Verdict, answer: Answer }
 
 pub fn walk(questions: [Question], given: [Answer]) -> List<Step> {
   require given.size == questions.size
+  claim result.size == questions.size
+  claim every at in 0..result.size {
+    result[at].answer == given[at]
+      and result[at].verdict == question_verdict(questions[at], result[..at])
+  }
 
   var route = List<Step>()
   for at, question in questions {

@@ -23,6 +23,13 @@ pub type Refusal =
 
 // Returns the parts of a saved form, which is a multipart body with or without its HTTP headers.
 pub fn open(saved: [u8], caps: Caps) -> List<Part> {
+  // Whatever Go returns, a form that's accepted is within the caps.
+  claim if succeeds {
+    saved.size <= caps.form_bytes
+      and result.size <= caps.parts
+      and result.all(part => part.content.size <= caps.part_bytes)
+  }
+
   if saved.size > caps.form_bytes { fail Refusal.too_large(caps.form_bytes) }
 
   parts = split_within(find_body(saved), caps)
