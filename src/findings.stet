@@ -76,8 +76,8 @@ spec fn is_problem(census: Questionnaire, steps: [Step], problem: Problem) -> Bo
       at < steps.size and steps[at].verdict == :applies and steps[at].answer == :unclear(flaw)
     :contradiction(at) =>
       at < steps.size and steps[at].verdict == :ruled_out and steps[at].answer.says_something()
-    :conflict(at) => at < census.conflicts.size
-      and route.condition_verdict(census.conflicts[at].condition, steps) == :applies
+    :conflict(at) =>
+      at < census.conflicts.size and route.is_true(census.conflicts[at].condition, steps)
   }
 }
 

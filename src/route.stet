@@ -4,6 +4,8 @@ import ./questionnaire {
   Alternative, ChoiceTest, Comparison, Condition, Gate, Operator, Question, Sum, Test,
 }
 
+part route_meaning
+
 // Whether a question, a condition or a test applies to a farm.
 // - ruled_out: the farm's answers say that it doesn't.
 // - skipped: it rests on a question that the farmer was spared, so nothing follows from it.
@@ -15,11 +17,8 @@ pub data Step { verdict: Verdict, answer: Answer }
 
 pub fn walk(questions: [Question], given: [Answer]) -> List<Step> {
   require given.size == questions.size
-  claim result.size == questions.size
-  claim every at in 0..result.size {
-    result[at].answer == given[at]
-      and result[at].verdict == question_verdict(questions[at], result[..at])
-  }
+  claim follows_the_rules(questions, result)
+  claim every at in 0..result.size { result[at].answer == given[at] }
 
   var route = List<Step>()
   for at, question in questions {
@@ -30,6 +29,9 @@ pub fn walk(questions: [Question], given: [Answer]) -> List<Step> {
 }
 
 pub fn question_verdict(question: Question, route: [Step]) -> Verdict {
+  claim (result == :applies) == is_asked(question, route)
+  claim (result == :ruled_out) == is_ruled_out(question, route)
+
   all_of(question.gates.map(gate => gate_verdict(gate, route)))
 }
 
@@ -39,6 +41,9 @@ pub fn gate_verdict(gate: Gate, route: [Step]) -> Verdict {
 }
 
 pub fn condition_verdict(condition: Condition, route: [Step]) -> Verdict {
+  claim (result == :applies) == is_true(condition, route)
+  claim (result == :ruled_out) == is_false(condition, route)
+
   any_of(condition.alternatives.map(alternative => alternative_verdict(alternative, route)))
 }
 
@@ -47,6 +52,9 @@ pub fn alternative_verdict(alternative: Alternative, route: [Step]) -> Verdict {
 }
 
 pub fn test_verdict(test: Test, route: [Step]) -> Verdict {
+  claim (result == :applies) == test_is_true(test, route)
+  claim (result == :ruled_out) == test_is_false(test, route)
+
   match test {
     :choice(choice) => choice_verdict(choice, route[choice.question])
     :comparison(comparison) => comparison_verdict(comparison, route)
@@ -98,6 +106,8 @@ fn is_all_ruled_out(sum: Sum, route: [Step]) -> Bool {
 
 // The total is in an Amount's smallest units, and is wide enough for any number of them.
 fn total(sum: Sum, route: [Step]) -> i128 {
+  claim result == value_of(sum, route)
+
   sum.constants.sum(constant => i128(constant.units))
     + sum.questions.sum(question => i128(route[question].units_counted()))
 }
