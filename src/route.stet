@@ -4,7 +4,7 @@ import ./questionnaire {
   Alternative, ChoiceTest, Comparison, Condition, Gate, Operator, Question, Sum, Test,
 }
 
-part route_meaning
+part route_meaning, route_blanks
 
 // Whether a question, a condition or a test applies to a farm.
 // - ruled_out: the farm's answers say that it doesn't.
