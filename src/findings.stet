@@ -36,6 +36,14 @@ pub fn find(census: Questionnaire, steps: [Step]) -> List<Finding> {
     }
   }
 
+  // Whatever is cited as a cause is a clear answer on the route, and comes before the question.
+  claim every finding in result {
+    every cause in finding.causes {
+      route.is_relied_on(steps, cause)
+        and if question_of(finding.problem) is some(at) { cause < at }
+    }
+  }
+
   known = causes.of_questions(census.questions, steps)
   var found = List<Finding>()
   for at, question in census.questions {
