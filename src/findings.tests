@@ -62,3 +62,46 @@ test "a conflict cites the answer that left a question out of its sum" {
   expect findings_for("acres=60 wet=no hands=1", `conflict "" if wet_acres + hands < 2`)
     == [finding(:conflict(1), [1, 4])]
 }
+
+// What a clerk would make of `rules` by hand, with none of the program's logic.
+fn by_hand(acres: Str, wet: Str, wet_acres: Str, pump: Str, hands: Str) -> List<Finding> {
+  var found = asked_number(0, acres, [])
+  if wet == "" { found.push(finding(:missing(1))) }
+  if wet == "maybe" { found.push(finding(:unclear(1, :not_an_option))) }
+
+  if wet == "yes" { found += asked_number(2, wet_acres, [1]) }
+  if wet == "no" and wet_acres.to_int() is some(n) and n > 0 {
+    found.push(finding(:contradiction(2), [1]))
+  }
+
+  irrigated = if wet == "yes" { wet_acres.to_int() } else { none }
+  if pump == "" and irrigated is some(n) and n > 0 { found.push(finding(:missing(3), [2])) }
+  if pump == "diesel" and wet == "no" { found.push(finding(:contradiction(3), [1])) }
+  if pump == "diesel" and irrigated == 0 { found.push(finding(:contradiction(3), [2])) }
+
+  var why_large = List<Size>()
+  if acres.to_int() is some(n) and n > 50 { why_large.push(0) }
+  if irrigated is some(n) and n > 20 { why_large.push(2) }
+  if not why_large.is_empty() { found += asked_number(4, hands, why_large) }
+
+  if irrigated is some(part) and acres.to_int() is some(whole) and part > whole {
+    found.push(finding(:conflict(0), [0, 2]))
+  }
+
+  found
+}
+
+fn asked_number(at: Size, written: Str, causes: [Size]) -> List<Finding> {
+  if written == "" { return [finding(:missing(at), causes)] }
+  if written == "lots" { [finding(:unclear(at, :not_a_number), causes)] } else { [] }
+}
+
+test "every mix of answers gives what a clerk would find by hand" {
+  acres = each("", "lots", "0", "20", "50", "51")
+  wet = each("", "maybe", "yes", "no")
+  wet_acres = each("", "lots", "0", "20", "21", "60")
+  pump = each("", "none", "diesel")
+  hands = each("", "lots", "3")
+  expect findings_for("acres={acres} wet={wet} wet_acres={wet_acres} pump={pump} hands={hands}")
+    == by_hand(acres, wet, wet_acres, pump, hands)
+}

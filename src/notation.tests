@@ -121,3 +121,25 @@ test "a mistake in a condition is reported with its place" {
   expect gate_mistake("ask if acres > wet") == "16: `wet` isn't a number, so it can't be compared"
   expect gate_mistake("ask if acres > 1 and") == "21: expected a question's name"
 }
+
+const sample_rules: [u8] = embed "../sample/census.rules"
+
+// The walk reads earlier steps by their positions, and would panic on any other.
+test "damaged rules are refused, or name only earlier questions" (
+  position: u16,
+  length: u8,
+  new: Text,
+) {
+  start = Int(position) % sample_rules.size
+  end = min(start + length, sample_rules.size)
+  census = parse(concat([sample_rules[..start], new, sample_rules[end..]]).utf8_lossy()) catch _ {
+    return
+  }
+
+  for at, question in census.questions {
+    for gate in question.gates {
+      tests = gate.condition.alternatives.flat_map(alternative => alternative.tests)
+      expect tests.all(test => test.questions().all(named => named < at))
+    }
+  }
+}

@@ -1,0 +1,44 @@
+#!/usr/bin/env python3
+"""Runs the built program on thousands of forms, and on forms at and just over the default caps."""
+import os
+import subprocess
+
+
+def form(pairs):
+    part = '--b\r\nContent-Disposition: form-data; name="{}"\r\n\r\n{}\r\n'
+    return "".join(part.format(*pair) for pair in pairs) + "--b--\r\n"
+
+
+def form_of_size(size):
+    pairs = [("id", "big")] + [("pump", "x" * 99_000)] * 10
+    return form(pairs + [("pump", "y" * (size - len(form(pairs + [("pump", "")]))))])
+
+
+def save(name, text):
+    with open(name, "w", newline="") as file:
+        file.write(text)
+
+
+save("rules", """census "Large"
+    question id "Farm" text farm id
+    question acres "Irrigated acres" number
+    question pump "Pump" text only if acres > 0""")
+os.mkdir("forms")
+for farm in range(10_000):
+    save(f"forms/{farm}", form([("id", f"F{farm}"), ("acres", farm % 4), ("pump", "diesel")]))
+for name, extra in [("at", 0), ("over", 1)]:
+    save(f"forms/{name}-size", form_of_size(1_000_000 + extra))
+    save(f"forms/{name}-parts", form(("acres", n) for n in range(1000 + extra)))
+    save(f"forms/{name}-part", form([("acres", "9" * (100_000 + extra))]))
+
+run = subprocess.run([os.environ["PROGRAM"], "rules", "forms"], capture_output=True, text=True)
+assert run.returncode == 1, run.stderr
+assert run.stdout.splitlines()[1:8] == [
+    "10,006 files: 10,003 checked, 3 set aside.",
+    "10,003 farms: 2,503 to call.",
+    "",
+    "SET ASIDE, AND NOT CHECKED",
+    "  over-part: oversized: a part has more than 100,000 bytes",
+    "  over-parts: oversized: it has more than 1,000 parts",
+    "  over-size: oversized: it has more than 1,000,000 bytes",
+], run.stdout[:1000]
