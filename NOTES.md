@@ -23,3 +23,21 @@
 5. A damaged or oversized form is never checked as if it were whole.
 6. Every file in the folder is either checked or listed as set aside, and a bad one doesn't stop
    the rest.
+
+## Other rules
+- A field that's absent, empty or only spaces is blank. So is a group of boxes with none ticked.
+- A number may have up to six decimal places, and commas between thousands. It can't be negative or
+  over about nine trillion. Anything else, such as "1,5" or "12 acres", is unclear.
+- An answer is also unclear if it's out of range or not among the options, or if a single answer was
+  sent with two different values. On the route it's a point to settle, even if the question is
+  optional. Off the route it's ignored.
+- Options match in any case. Field names have to match exactly.
+- The words for "none" are no, none, nil, nothing, n/a, na, not applicable, 0, - and --, in any case.
+- A field that the rules don't name is noted on the sheet, and is no reason to call. A form with none
+  of the census's fields is set aside.
+- A form is set aside if it has text before its first boundary or after its last, is shorter than its
+  Content-Length, has a part with no name or in base64, or has an answer that isn't UTF-8.
+- Subfolders, links and unreadable files are listed as set aside. No file is moved or changed.
+- Farm ids match in any case. A form with no id, or one such as "n/a", has a sheet to itself.
+- Sheets that need a call come first, and otherwise they're in the order of their files' names.
+- A sheet shows up to 160 columns of an answer, on one line, with control characters replaced.
