@@ -18,11 +18,7 @@ pub fn of_questions(questions: [Question], steps: [Step]) -> List<Causes> {
   claim result.size == questions.size and are_sound(result, steps)
 
   var known = List<Causes>()
-  for at, question in questions {
-    invariant known.size == at and are_sound(known, steps)
-
-    known.push(of_question(question, steps[..at], known))
-  }
+  for at, question in questions { known.push(of_question(question, steps[..at], known)) }
 
   known
 }

@@ -76,6 +76,7 @@ proof fn test_is_upheld(test: Test, route: [Step], other: [Step]) {
   claim if test_is_true(test, route) { test_is_true(test, other) }
   claim if test_is_false(test, route) { test_is_false(test, other) }
 
+  // A comparison is only decided when both sums are known, and then neither can change.
   if test is :comparison(comparison) {
     sum_is_upheld(comparison.left, route, other)
     sum_is_upheld(comparison.right, route, other)
