@@ -22,9 +22,12 @@ pub fn answers_for(census: Questionnaire, pairs: Str) -> List<Answer> {
 }
 
 // Writes a form as a browser sends it, from pairs such as "acres=5".
-pub fn form_of(pairs: Str) -> Text {
+pub fn form_of(pairs: Str) -> Text { form_with(pairs.words().map(pair => "{pair}")) }
+
+// The same, for values that may have spaces in them.
+pub fn form_with(pairs: [Text]) -> Text {
   var form = ""
-  for pair in pairs.words() {
+  for pair in pairs {
     (name, some(value)) = pair.cut('=') else panic("a pair has an =")
     form.add("--XyZ\r\nContent-Disposition: form-data; name=\"{name}\"\r\n\r\n{value}\r\n")
   }

@@ -1,6 +1,6 @@
 // These tests run the real main on a simulated machine.
 import server/scenarios { CommandResult, main_host, run_command, start_command, write_file }
-import ./helpers { form_of }
+import ./helpers { form_of, form_with }
 
 const rules = """
   census "Test"
@@ -109,5 +109,57 @@ test "a reader that goes away ends the tool with 141" with scenarios {
     process = start_command("rules forms")
     process.close_output()
     expect process.wait_for_exit(1m) == 141
+  })
+}
+
+const dry_creek = """
+  census "Dry Creek"
+  question id "Farm number" text farm id
+  question acres "Acres under crops?" number
+  question irrigated "Acres irrigated?" number
+  question hands "Hired workers?" whole number ask if acres >= 50
+  section "Water"
+    only if irrigated > 0
+  question source "Where from?" one of well, river
+  question pump "Which pump?" text
+  question power "Pump horsepower?" number from 1 to 500
+  """
+
+// Checks forms such as "id=A|power=5 hp", in files named a.form, b.form and so on.
+fn sheets_for(census: Str, submissions: [Str]) -> Text {
+  write_file("census.rules", census)
+  for at, pairs in submissions {
+    write_file("sent/{Char(u8('a' + at))}.form", form_with(pairs.split('|').map(pair => "{pair}")))
+  }
+
+  run = run_command("census.rules sent")
+  expect run.exit_code == 0
+  run.stdout
+}
+
+test "a dry farm isn't called for a dash, a none or a zero" with scenarios {
+  with_tool(() => {
+    expect sheets_for(dry_creek, [
+      "id=A|acres=10|irrigated=0|source=N/A|pump=—|power=0",
+      "id=B|acres=10|irrigated=0|source=–|pump=none|pump=-|power=0 hp",
+      "id=C|acres=10|irrigated=0|power=None.|power=0,0",
+    ]) == """
+      Dry Creek
+      3 files: 3 checked, 0 set aside.
+      3 farms: 0 to call.
+
+      ========================================================================
+      Farm A: no call needed
+      Form: a.form
+
+      ========================================================================
+      Farm B: no call needed
+      Form: b.form
+
+      ========================================================================
+      Farm C: no call needed
+      Form: c.form
+
+      """
   })
 }
