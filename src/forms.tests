@@ -1,4 +1,4 @@
-import ./helpers { form_of }
+import ./helpers { form_of, form_with }
 import ./notation
 
 const roomy = Caps { form_bytes: 10_000, parts: 20, part_bytes: 100 }
@@ -40,4 +40,52 @@ test "an answer has to be UTF-8, but an attachment needn't be" {
 test "only a real answer identifies a farm" {
   expect checked("id=F1").farm_id(small_census()) == "F1"
   expect checked(each("id=", "id=n/a", "id=F1 id=F2")).farm_id(small_census()) is none
+}
+
+// Some of these have options that mean "none", and a range that 0 is below.
+const kinds: List<Text> = [
+  "text",
+  "yes/no",
+  "one of well, river",
+  "any of well, none",
+  "number",
+  "whole number from 1 to 5000",
+]
+
+const nothings: List<Text> = [
+  "",
+  " \u{a0}",
+  "no",
+  "None.",
+  " NIL ",
+  "nothing",
+  "N/A",
+  "na",
+  "Not applicable",
+  "0",
+  "-",
+  "--",
+  "–",
+  "—",
+]
+
+// `wet` decides what becomes of the question `it`.
+fn census_with(kind: Str, gate: Str) -> Questionnaire {
+  notation.parse(`census "" question wet "" yes/no optional question it "" ` + "{kind} {gate}")
+}
+
+fn findings_on(census: Questionnaire, wet: Str, values: [Text]) -> List<Finding> {
+  check(census, form_with(values.map(value => "it={value}") + ["wet={wet}"]), roomy).findings
+}
+
+test "no way of saying nothing gets a call about a ruled-out question of any kind" {
+  census = census_with(each(kinds), "only if wet is yes")
+  for first in nothings {
+    for second in nothings { expect findings_on(census, "no", [first, second]) == [] }
+  }
+}
+
+test "no way of saying nothing names a farm" {
+  form = check(small_census(), form_with(["id={each(nothings)}"]), roomy)
+  expect form.farm_id(small_census()) is none
 }
