@@ -32,7 +32,8 @@
   sent with two different values. On the route it's a point to settle, even if the question is
   optional. Off the route it's ignored.
 - Options match in any case. Field names have to match exactly.
-- The words for "none" are no, none, nil, nothing, n/a, na, not applicable, 0, - and --, in any case.
+- The words for "none" are no, none, nil, nothing, n/a, na, not applicable, 0, -, --, – and —, in
+  any case, and with or without a full stop.
 - A field that the rules don't name is noted on the sheet, and is no reason to call. A form with none
   of the census's fields is set aside.
 - A form is set aside if it has text before its first boundary or after its last, is shorter than its

@@ -15,7 +15,7 @@ pub type Flaw = not_a_number | not_whole | too_low | too_high | not_an_option | 
 
 // What people write to say that they have none of something.
 const words_for_nothing: List<Text> = [
-  "no", "none", "nil", "nothing", "n/a", "na", "not applicable", "0", "-", "--",
+  "no", "none", "nil", "nothing", "n/a", "na", "not applicable", "0", "-", "--", "–", "—",
 ]
 
 // Whether the answer can be relied on to choose a route or to find a conflict.
