@@ -163,3 +163,207 @@ test "a dry farm isn't called for a dash, a none or a zero" with scenarios {
       """
   })
 }
+
+test "a ruled-out answer gets a call even if it's unreadable or not among the options"
+    with scenarios {
+  with_tool(() => {
+    expect sheets_for(dry_creek, ["id=A|acres=10|irrigated=0|source=borehole|power=5 hp"]) == """
+      Dry Creek
+      1 file: 1 checked, 0 set aside.
+      1 farm: 1 to call.
+
+      ========================================================================
+      Farm A: 2 points to settle
+      Form: a.form
+
+      [ ] CONFLICT: an earlier answer rules this one out.
+            Q5 (Water) Where from?
+              Answered: "borehole"
+          Ruled out by:
+            Q3 Acres irrigated?
+              Answered: "0"
+
+      [ ] CONFLICT: an earlier answer rules this one out.
+            Q7 (Water) Pump horsepower?
+              Answered: "5 hp"
+          Ruled out by:
+            Q3 Acres irrigated?
+              Answered: "0"
+
+      """
+  })
+}
+
+test "a ruled-out answer gets a call even if it's out of range or one of several" with scenarios {
+  with_tool(() => {
+    expect sheets_for(dry_creek, [
+      "id=A|acres=10|irrigated=0|power=900",
+      "id=B|acres=10|irrigated=0|pump=Honda|pump=Kestrel",
+      "id=C|acres=10|irrigated=0|power=none|power=0.5",
+    ]) == """
+      Dry Creek
+      3 files: 3 checked, 0 set aside.
+      3 farms: 3 to call.
+
+      ========================================================================
+      Farm A: 1 point to settle
+      Form: a.form
+
+      [ ] CONFLICT: an earlier answer rules this one out.
+            Q7 (Water) Pump horsepower?
+              Answered: "900"
+          Ruled out by:
+            Q3 Acres irrigated?
+              Answered: "0"
+
+      ========================================================================
+      Farm B: 1 point to settle
+      Form: b.form
+
+      [ ] CONFLICT: an earlier answer rules this one out.
+            Q6 (Water) Which pump?
+              Answered: "Honda, Kestrel"
+          Ruled out by:
+            Q3 Acres irrigated?
+              Answered: "0"
+
+      ========================================================================
+      Farm C: 1 point to settle
+      Form: c.form
+
+      [ ] CONFLICT: an earlier answer rules this one out.
+            Q7 (Water) Pump horsepower?
+              Answered: "none, 0.5"
+          Ruled out by:
+            Q3 Acres irrigated?
+              Answered: "0"
+
+      """
+  })
+}
+
+test "an untidy answer gets no call if its question was skipped, or its route is unknown"
+    with scenarios {
+  with_tool(() => {
+    expect sheets_for(dry_creek, [
+      "id=A|acres=10|irrigated=0|hands=a few",
+      "id=B|acres=10|irrigated=|source=borehole|power=5 hp",
+    ]) == """
+      Dry Creek
+      2 files: 2 checked, 0 set aside.
+      2 farms: 1 to call.
+
+      ========================================================================
+      Farm B: 1 point to settle
+      Form: b.form
+
+      [ ] MISSING: a required question was left blank.
+            Q3 Acres irrigated?
+              Expected: a number from 0 up
+          Asked of every farm.
+
+      Not checked, since a blank or unclear answer leaves the route unknown: Q5, Q6, Q7
+
+      ========================================================================
+      Farm A: no call needed
+      Form: a.form
+
+      """
+  })
+}
+
+const two_crops = """
+  census "Dry Creek"
+  question id "Farm number" text farm id
+  question acres "Acres under crops?" number
+  question crops "Which crops?" any of maize, wheat
+  question maize "Acres of maize?" number only if crops has maize
+  question wheat "Acres of wheat?" number only if crops has wheat
+  question store "Where is the wheat stored?" text ask if wheat > 5
+  conflict "The crops add up to too much." if maize + wheat > acres
+  """
+
+test "an untidy ruled-out answer doesn't steer the route or enter a sum" with scenarios {
+  with_tool(() => {
+    expect sheets_for(two_crops, ["id=A|acres=30|crops=maize|maize=30|wheat=12 acres"]) == """
+      Dry Creek
+      1 file: 1 checked, 0 set aside.
+      1 farm: 1 to call.
+
+      ========================================================================
+      Farm A: 1 point to settle
+      Form: a.form
+
+      [ ] CONFLICT: an earlier answer rules this one out.
+            Q5 Acres of wheat?
+              Answered: "12 acres"
+          Ruled out by:
+            Q3 Which crops?
+              Answered: "maize"
+
+      """
+  })
+}
+
+test "on the route, a zero with its unit is still unclear, and two ids are still no id"
+    with scenarios {
+  with_tool(() => {
+    expect sheets_for(dry_creek, [
+      "id=A|acres=10|irrigated=4|source=well|pump=—|power=0 hp",
+      "id=B|id=C|acres=10|irrigated=0|pump=no pump",
+    ]) == """
+      Dry Creek
+      2 files: 2 checked, 0 set aside.
+      2 farms: 2 to call.
+
+      ========================================================================
+      Farm A: 1 point to settle
+      Form: a.form
+
+      [ ] UNCLEAR: the answer can't be read as a number.
+            Q7 (Water) Pump horsepower?
+              Answered: "0 hp"
+              Expected: a number from 1 to 500
+          Asked because of:
+            Q3 Acres irrigated?
+              Answered: "4"
+
+      ========================================================================
+      Farm with no id: 2 points to settle
+      Form: b.form
+
+      [ ] UNCLEAR: the form has more than one answer.
+            Q1 Farm number
+              Answered: "B, C"
+              Expected: text
+          Asked of every farm.
+
+      [ ] CONFLICT: an earlier answer rules this one out.
+            Q6 (Water) Which pump?
+              Answered: "no pump"
+          Ruled out by:
+            Q3 Acres irrigated?
+              Answered: "0"
+
+      """
+  })
+}
+
+test "the sample census finds the same conflicts in tidy and untidy answers" with scenarios {
+  with_tool(() => {
+    census = sample_rules.utf8() else panic("the sample is text")
+    farm = "farm_number=A|farmer=Ann|farm_acres=60|crop_acres=30|irrigated_acres=0"
+      + "|crops=maize|maize_acres=30|hired=no"
+    tidy = sheets_for(census, ["{farm}|wheat_acres=12|workers=3|water_source=well"])
+    expect tidy.contains("Farm A: 3 points to settle")
+
+    workers = each("a few", "6000")
+    expect sheets_for(census, [
+      "{farm}|wheat_acres=12 acres|workers={workers}|water_source=borehole",
+    ])
+      == tidy
+        .replace(`"12"`, `"12 acres"`)
+        .replace(`"3"`, "\"{workers}\"")
+        .replace(`"well"`, `"borehole"`)
+  })
+}
