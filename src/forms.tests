@@ -69,6 +69,17 @@ const nothings: List<Text> = [
   "—",
 ]
 
+// These say nothing in a number question, and something in any other.
+const zeros: List<Text> = ["0 acres", "0,0", "0.00", "00", "-0", "about 0", "0 m²", "0.0000000"]
+
+const somethings: List<Text> = [
+  "yes", "well", "Well", "borehole", "3", "0.5", "10", "6000", "-3", "1,5", "0.0000001",
+  "99999999999999999999", "12 acres", "0 to 5", "１0", "a few", "skip", "no pump", "Nonesuch", "O",
+  "?", ".",
+]
+
+const values_of_all_sorts: List<Text> = nothings + zeros + somethings
+
 // `wet` decides what becomes of the question `it`.
 fn census_with(kind: Str, gate: Str) -> Questionnaire {
   notation.parse(`census "" question wet "" yes/no optional question it "" ` + "{kind} {gate}")
@@ -83,6 +94,35 @@ test "no way of saying nothing gets a call about a ruled-out question of any kin
   for first in nothings {
     for second in nothings { expect findings_on(census, "no", [first, second]) == [] }
   }
+}
+
+test "a ruled-out question gets one call exactly when some value says something" {
+  kind = each(kinds)
+  census = census_with(kind, "only if wet is yes")
+  worth_a_call = if kind.contains("number") { somethings } else { somethings + zeros }
+  call: List<Finding> = [Finding { problem: :contradiction(1), causes: [0] }]
+  for first in values_of_all_sorts {
+    for second in values_of_all_sorts {
+      is_due = worth_a_call.has(first) or worth_a_call.has(second)
+      expect findings_on(census, "no", [first, second]) == if is_due { call } else { [] }
+    }
+  }
+}
+
+test "nothing gets a call if its question was skipped, or its route is unknown" {
+  (gate, wet) = each(("ask if", "no"), ("ask if", ""), ("only if", ""))
+  census = census_with(each(kinds), "{gate} wet is yes")
+  for value in values_of_all_sorts {
+    expect findings_on(census, wet, [value]) == []
+    expect findings_on(census, wet, [value, "7"]) == []
+  }
+}
+
+test "a farm id that's unclear or zero names no farm" {
+  census = notation.parse(`census "" question id "" whole number to 500 farm id`)
+  expect check(census, form_of("id=12"), roomy).farm_id(census) == "12"
+  id = each("00", "F1", "1.5", "900")
+  expect check(census, form_of("id={id}"), roomy).farm_id(census) is none
 }
 
 test "no way of saying nothing names a farm" {
