@@ -4,8 +4,9 @@
 - **Is an answer to a skipped question worth a call?** The spec wants the pump on a farm with no
   irrigated land caught, and also wants nobody called about a question they were rightly told to
   skip. So the rules say which kind of skip each one is. After `ask if`, whatever was written is
-  ignored. After `only if`, an answer that says there is something contradicts the earlier answer,
-  and the call is about that contradiction. A blank, a 0 or a "none" there never leads to a call.
+  ignored. After `only if`, a value that says something contradicts the earlier answer, and the call
+  is about that contradiction. So a farmer who writes "skip" there is called, though one who leaves a
+  blank or writes 0 or "none" isn't.
 - **What does a crop that isn't grown add to a total?** A question that an `only if` has ruled out
   is left out of a sum, because the farmer's earlier answer says there is none, and the sheet shows
   that answer. Any other blank leaves the sum unknown.
@@ -23,6 +24,9 @@
 5. A damaged or oversized form is never checked as if it were whole.
 6. Every file in the folder is either checked or listed as set aside, and a bad one doesn't stop
    the rest.
+7. On a ruled-out question, the farmer is called exactly when something written there says something.
+8. Nothing written in a question that `ask if` skipped, or whose route is unknown, leads to a call.
+9. What's written in a ruled-out question never steers the route or enters a sum.
 
 ## Other rules
 - A field that's absent, empty or only spaces is blank. So is a group of boxes with none ticked.
@@ -30,15 +34,19 @@
   over about nine trillion. Anything else, such as "1,5" or "12 acres", is unclear.
 - An answer is also unclear if it's out of range or not among the options, or if a single answer was
   sent with two different values. On the route it's a point to settle, even if the question is
-  optional. Off the route it's ignored.
+  optional. So "0 acres" or "none" is unclear in a number question there.
+- A ruled-out question gets at most one point, which is a conflict that quotes what was written. It's
+  never reported as unclear.
+- A digit of any script, such as the １ in "１0", keeps a value from counting as 0. The ² in "0 m²"
+  isn't a digit.
 - Options match in any case. Field names have to match exactly.
-- The words for "none" are no, none, nil, nothing, n/a, na, not applicable, 0, -, --, – and —, in
-  any case, and with or without a full stop.
+- The words for none, which README.md lists, count in any case, and with or without a full stop.
 - A field that the rules don't name is noted on the sheet, and is no reason to call. A form with none
   of the census's fields is set aside.
 - A form is set aside if it has text before its first boundary or after its last, is shorter than its
   Content-Length, has a part with no name or in base64, or has an answer that isn't UTF-8.
 - Subfolders, links and unreadable files are listed as set aside. No file is moved or changed.
-- Farm ids match in any case. A form with no id, or one such as "n/a", has a sheet to itself.
+- Farm ids match in any case. A form has no id if that's blank, unclear (as two different ids are) or
+  says nothing, such as "n/a" or "—". It then has a sheet to itself.
 - Sheets that need a call come first, and otherwise they're in the order of their files' names.
 - A sheet shows up to 160 columns of an answer, on one line, with control characters replaced.

@@ -21,19 +21,31 @@ const words_for_nothing: List<Text> = [
 // Whether the answer can be relied on to choose a route or to find a conflict.
 pub fn Answer.is_clear(self) -> Bool { self is not (:blank | :unclear(_)) }
 
-// Whether the answer says that the farm has some of what the question asks about.
-pub fn Answer.says_something(self) -> Bool {
-  claim if self is :blank | :unclear(_) or self == :amount(0) { not result }
+// Whether a value says that the farm has some of what the question asks about. It goes by what was
+// written, since "12 acres" says so even though it can't be read as an answer.
+pub fn says_something(kind: Kind, value: Str) -> Bool {
+  // Neither a blank nor a zero says anything, and any other digit always does.
+  claim if unicode.trim(value).is_empty() { not result }
+  claim if kind is :number(_) and is_written_as_zero(unicode.trim(value)) { not result }
+  claim if any char in unicode.trim(value).chars { char is '1'..='9' } { result }
 
-  match self {
-    :blank | :unclear(_) => false
-    :words(words) => not means_nothing(words)
-    :amount(amount) => amount > 0
-    :choices(choices) => choices.any(choice => not means_nothing(choice))
+  words = unicode.trim(value)
+  if words.is_empty() or words_for_nothing.has(words.trim_suffix(".").lower_ascii()) {
+    return false
   }
+
+  not (kind is :number(_) and has_only_zeros(words))
 }
 
-fn means_nothing(words: Str) -> Bool { words_for_nothing.has(words.trim_suffix(".").lower_ascii()) }
+// Whether there's a 0, and no other digit of any script.
+fn has_only_zeros(words: Str) -> Bool {
+  words.has('0') and words.chars.all(char => char == '0' or not unicode.is_digit(char))
+}
+
+// Such as 0, 0.0 or "0 acres".
+spec fn is_written_as_zero(words: Str) -> Bool {
+  words.has('0') and every char in words.chars { Int(char) < 128 and char is not '1'..='9' }
+}
 
 // Returns the values that were sent, trimmed, without the empty ones and the repeats.
 pub fn filled_in(sent: [Text]) -> List<Text> {

@@ -70,13 +70,18 @@ test "a repeated answer counts once, and different ones are unclear" {
 }
 
 test "zero, no and none don't say that there is something" {
-  expect not interpret(:text, [each("None.", "N/A", "-", "0", "")]).says_something()
-  expect not interpret(acres, [each("0", "0.0", "n/a")]).says_something()
-  expect not interpret(yes_or_no, ["no"]).says_something()
-  expect not interpret(crops, ["none"]).says_something()
+  expect not says_something(:text, each("None.", "N/A", "-", "0", ""))
+  expect not says_something(acres, each("0", "0.0", "n/a"))
+  expect not says_something(yes_or_no, "no")
+  expect not says_something(crops, "none")
 
-  expect interpret(:text, ["Nonesuch diesel"]).says_something()
-  expect interpret(acres, ["0.1"]).says_something()
-  expect interpret(yes_or_no, ["yes"]).says_something()
-  expect interpret(crops, ["none", "maize"]).says_something()
+  expect says_something(:text, "Nonesuch diesel")
+  expect says_something(acres, "0.1")
+  expect says_something(yes_or_no, "yes")
+  expect says_something(crops, "maize")
+}
+
+test "a number says something exactly when it's above zero" (amount: Amount) {
+  written = each(amount.text(), amount.text().without_trailing_zeros().with_commas())
+  expect says_something(pumps, written + each("", " acres")) == (amount > 0)
 }

@@ -14,24 +14,25 @@ pub type Problem =
 pub data Finding { problem: Problem, causes: Causes }
 
 // Lists the problems with single questions in the form's order, and then the conflict rules'.
-pub fn find(census: Questionnaire, steps: [Step]) -> List<Finding> {
-  require steps.size == census.questions.size
+// `sent` has the values that were written for each question.
+pub fn find(census: Questionnaire, sent: [List<Text>], steps: [Step]) -> List<Finding> {
+  require sent.size == census.questions.size, steps.size == census.questions.size
 
   // Only real problems are reported, and none is left out.
-  claim every finding in result { is_problem(census, steps, finding.problem) }
+  claim every finding in result { is_problem(census, sent, steps, finding.problem) }
   claim every problem: Problem {
-    if is_problem(census, steps, problem) {
+    if is_problem(census, sent, steps, problem) {
       any finding in result { finding.problem == problem }
     }
   }
 
   // Nobody is called about a question that they were spared, or whose route is unknown. Nor about
-  // one that was ruled out, unless they gave an answer to it other than 0.
+  // one that was ruled out, unless something that they wrote there says something.
   claim every finding in result {
     if question_of(finding.problem) is some(at) {
       steps[at].verdict is not (:skipped | :unknown)
         and if steps[at].verdict == :ruled_out {
-          steps[at].answer is not (:blank | :unclear(_)) and steps[at].answer != :amount(0)
+          any value in sent[at] { answers.says_something(census.questions[at].kind, value) }
         }
     }
   }
@@ -47,7 +48,7 @@ pub fn find(census: Questionnaire, steps: [Step]) -> List<Finding> {
   known = causes.of_questions(census.questions, steps)
   var found = List<Finding>()
   for at, question in census.questions {
-    if problem_with(at, question, steps[at]) is some(problem) {
+    if problem_with(at, question, sent[at], steps[at]) is some(problem) {
       found.push(Finding { problem, causes: known[at] })
     }
   }
@@ -64,16 +65,22 @@ pub fn find(census: Questionnaire, steps: [Step]) -> List<Finding> {
   found
 }
 
-fn problem_with(at: Size, question: Question, step: Step) -> Problem? {
+fn problem_with(at: Size, question: Question, values: [Text], step: Step) -> Problem? {
   match (step.verdict, step.answer) {
     (:applies, :blank) if question.is_required => :missing(at)
     (:applies, :unclear(flaw)) => :unclear(at, flaw)
-    (:ruled_out, answer) if answer.says_something() => :contradiction(at)
+    (:ruled_out, _) if values.any(value => answers.says_something(question.kind, value)) =>
+      :contradiction(at)
     else => none
   }
 }
 
-spec fn is_problem(census: Questionnaire, steps: [Step], problem: Problem) -> Bool {
+spec fn is_problem(
+  census: Questionnaire,
+  sent: [List<Text>],
+  steps: [Step],
+  problem: Problem,
+) -> Bool {
   match problem {
     :missing(at) => at < steps.size
       and at < census.questions.size
@@ -82,8 +89,11 @@ spec fn is_problem(census: Questionnaire, steps: [Step], problem: Problem) -> Bo
       and census.questions[at].is_required
     :unclear(at, flaw) =>
       at < steps.size and steps[at].verdict == :applies and steps[at].answer == :unclear(flaw)
-    :contradiction(at) =>
-      at < steps.size and steps[at].verdict == :ruled_out and steps[at].answer.says_something()
+    :contradiction(at) => at < steps.size
+      and at < sent.size
+      and at < census.questions.size
+      and steps[at].verdict == :ruled_out
+      and any value in sent[at] { answers.says_something(census.questions[at].kind, value) }
     :conflict(at) =>
       at < census.conflicts.size and route.is_true(census.conflicts[at].condition, steps)
   }

@@ -1,4 +1,4 @@
-import ./helpers { answers_for }
+import ./helpers { answers_for, sent_for }
 import ./notation
 
 const rules = """
@@ -14,7 +14,7 @@ const rules = """
 
 fn findings_for(pairs: Str, more_rules: Str = "") -> List<Finding> {
   census = notation.parse("{rules} {more_rules}")
-  find(census, route.walk(census.questions, answers_for(census, pairs)))
+  find(census, sent_for(census, pairs), route.walk(census.questions, answers_for(census, pairs)))
 }
 
 fn finding(problem: Problem, take causes: Causes = []) -> Finding { Finding { problem, causes } }
@@ -70,7 +70,7 @@ fn by_hand(acres: Str, wet: Str, wet_acres: Str, pump: Str, hands: Str) -> List<
   if wet == "maybe" { found.push(finding(:unclear(1, :not_an_option))) }
 
   if wet == "yes" { found += asked_number(2, wet_acres, [1]) }
-  if wet == "no" and wet_acres.to_int() is some(n) and n > 0 {
+  if wet == "no" and wet_acres != "" and wet_acres != "0" {
     found.push(finding(:contradiction(2), [1]))
   }
 

@@ -29,11 +29,15 @@ pub fn check(census: Questionnaire, saved: [u8], caps: Caps) -> CheckedForm {
 
   given = List.filled_by(sent.size, at => answers.interpret(census.questions[at].kind, sent[at]))
   steps = route.walk(census.questions, given)
-  CheckedForm { sent, steps, findings: findings.find(census, steps), unknown_fields }
+  CheckedForm { sent, steps, findings: findings.find(census, sent, steps), unknown_fields }
 }
 
 // Returns the farm's id as it was written, or none if the form doesn't give one.
 pub fn CheckedForm.farm_id(self, census: Questionnaire) -> Text? {
   at = try census.questions.find_where(question => question.is_farm_id)
-  if @steps[at].answer.says_something() { answers.filled_in(@sent[at]).join(", ") } else { none }
+  if not @steps[at].answer.is_clear() { return none }
+
+  kind = census.questions[at].kind
+  values = answers.filled_in(@sent[at])
+  if values.any(value => answers.says_something(kind, value)) { values.join(", ") } else { none }
 }
