@@ -1,6 +1,8 @@
 // Works out what a farmer meant by what was sent for one question.
 import unicode
 
+part answers_meaning
+
 pub type Number = Decimal(6)
 pub type Amount = Number where it >= 0
 
@@ -98,13 +100,33 @@ fn interpret_number(value: Str, bounds: Bounds) -> Answer {
 
 // Reads a number such as 12, 0.5, .5 or 1,200.25.
 pub fn parse_amount(text: Str) -> Amount? {
+  // The result is the number that's written, and is none only if no Amount is.
+  claim every amount: Amount { (result == some(amount)) == spells(text, amount) }
+
   (whole, after_point) = text.cut('.')
   fraction = after_point else ""
   digits = whole.replace(",", "")
+  proof dropping_commas(whole)
   if not is_digits(digits + fraction) { return none }
   if whole.has(',') and not is_grouped_in_thousands(whole) { return none }
 
-  Amount.of(try Number.read("0{digits}.{fraction}0"))
+  Number.units(try millionths(digits, fraction))
+}
+
+// Returns none if there's a seventh decimal place that isn't 0, or if the number is too large.
+fn millionths(whole: [u8], fraction: [u8]) -> Int? {
+  proved require are_digits(whole), are_digits(fraction)
+  claim if result is some(units) { units >= 0 }
+  claim every units: Int {
+    (result == some(units)) == is_millionths_of(units, whole, fraction)
+  } by {
+    six_places(units, whole, fraction)
+  }
+
+  places = min(fraction.size, 6)
+  if fraction[places..].any(digit => digit != '0') { return none }
+
+  concat([whole, fraction[..places], List.filled(6 - places, u8('0'))]).parse_digits(10)
 }
 
 fn is_digits(text: Str) -> Bool {
@@ -113,6 +135,8 @@ fn is_digits(text: Str) -> Bool {
 
 // Any other comma may be a decimal comma, so dropping it could turn 1,5 acres into 15.
 fn is_grouped_in_thousands(whole: Str) -> Bool {
+  claim result == has_thousands_commas(whole)
+
   groups = whole.split(',').list()
   1 <= groups[0].size <= 3
     and not whole.starts_with("0")

@@ -56,6 +56,12 @@ test "an amount reads back as it's printed" (amount: Amount) {
   expect parse_amount(amount.text().without_trailing_zeros().with_commas()) == amount
 }
 
+test "digits are read as the library's decimals read them" {
+  whole = each("", "0", "7", "0".repeat(40) + "12", "9223372036854", "9223372036855")
+  fraction = each("0", "5", "000001", "0000001", "775807", "775808", "25" + "0".repeat(40))
+  expect parse_amount("{whole}.{fraction}")?.units == Number.read("{whole}.{fraction}")?.units
+}
+
 test "choices have to be among the options, in any case" {
   expect interpret(yes_or_no, ["YES"]) == :choices(["yes"])
   expect interpret(yes_or_no, ["maybe"]) == :unclear(:not_an_option)
