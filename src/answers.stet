@@ -52,10 +52,20 @@ spec fn is_written_as_zero(words: Str) -> Bool {
 // Returns the values that were sent, trimmed, without the empty ones and the repeats.
 pub fn filled_in(sent: [Text]) -> List<Text> {
   claim result.is_empty() == sent.all(value => unicode.trim(value).is_empty())
+  claim every words in result { was_written(sent, words) }
+  claim every value in sent {
+    unicode.trim(value).is_empty() or result.has(unicode.trim(value))
+  }
+
+  claim result.all_distinct(words => words)
 
   var values = Set<Text>()
   for at, value in sent {
     invariant values.is_empty() == sent[..at].all(earlier => unicode.trim(earlier).is_empty())
+    invariant every words in values { was_written(sent, words) }
+    invariant every earlier in sent[..at] {
+      unicode.trim(earlier).is_empty() or values.has(unicode.trim(earlier))
+    }
 
     trimmed = unicode.trim(value)
     if not trimmed.is_empty() { _ = values.add(trimmed) }
@@ -69,9 +79,47 @@ pub fn interpret(kind: Kind, sent: [Text]) -> Answer {
   // An answer is blank exactly when nothing but spaces was sent.
   claim (result == :blank) == sent.all(value => unicode.trim(value).is_empty())
 
+  // A clear number is the one that was written, and is in its question's range. Any such number is
+  // clear.
+  claim every amount: Amount {
+    (result == :amount(amount))
+      == (kind is :number(bounds) and is_within(amount, bounds) and any words: Text {
+        is_all_that_was_written(sent, words) and spells(words, amount)
+      })
+  }
+
+  // Clear choices are just those that were written, and are among the options.
+  claim if result is :choices(choices) {
+    kind is :one_of(options) | :any_of(options)
+      and (kind is :any_of(_) or choices.size == 1)
+      and (every choice in choices { options.has(choice) and was_chosen(sent, choice) })
+      and every words: Text {
+        if was_written(sent, words) { choices.has(words.lower_ascii()) }
+      }
+  }
+
+  // Options that are written as their question asks are clear.
+  claim if kind is :one_of(options) | :any_of(options) and result is :unclear(_) {
+    (any words: Text {
+      was_written(sent, words) and not options.has(words.lower_ascii())
+    }) or (kind is :one_of(_) and every words: Text { not is_all_that_was_written(sent, words) })
+  }
+
+  // Text is clear exactly when one thing was written.
+  claim every words: Text {
+    (result == :words(words)) == (kind == :text and is_all_that_was_written(sent, words))
+  }
+
   values = filled_in(sent)
   if values.is_empty() { return :blank }
+  prove if values.size > 1 {
+    every words: Text { not is_all_that_was_written(sent, words) }
+  } by {
+    prove was_written(sent, values[0]) and was_written(sent, values[1]) and values[0] != values[1]
+  }
+
   if values.size > 1 and kind is not :any_of(_) { return :unclear(:several_answers) }
+  prove if values.size == 1 { is_all_that_was_written(sent, values[0]) }
 
   match kind {
     :text => :words(values[0])
@@ -90,6 +138,11 @@ fn interpret_choices(values: [Text], options: [Text]) -> Answer {
 }
 
 fn interpret_number(value: Str, bounds: Bounds) -> Answer {
+  claim result is :amount(_) | :unclear(_)
+  claim every amount: Amount {
+    (result == :amount(amount)) == (spells(value, amount) and is_within(amount, bounds))
+  }
+
   amount = parse_amount(value) else return :unclear(:not_a_number)
   if bounds.is_whole and amount.round(0, :down) != amount { return :unclear(:not_whole) }
   if amount < bounds.low { return :unclear(:too_low) }

@@ -1,6 +1,28 @@
 // Says in plain logic what a written answer means. answers.stet is proved to agree with it.
 part of answers
 
+// One of the values is these words, apart from spaces around them.
+pub spec fn was_written(sent: [Text], words: Str) -> Bool {
+  not words.is_empty() and any value in sent { unicode.trim(value) == words }
+}
+
+// Any other value is a blank or a repeat.
+pub spec fn is_all_that_was_written(sent: [Text], words: Str) -> Bool {
+  was_written(sent, words) and every value in sent {
+    unicode.trim(value).is_empty() or unicode.trim(value) == words
+  }
+}
+
+pub spec fn was_chosen(sent: [Text], option: Str) -> Bool {
+  any words: Text { was_written(sent, words) and words.lower_ascii() == option }
+}
+
+pub spec fn is_within(amount: Amount, bounds: Bounds) -> Bool {
+  bounds.low <= amount
+    and (if bounds.high is some(high) { amount <= high })
+    and if bounds.is_whole { amount.units % 1_000_000 == 0 }
+}
+
 // The text is digits, perhaps with a point and with commas between thousands, and this is its
 // value.
 pub spec fn spells(text: [u8], amount: Amount) -> Bool {
