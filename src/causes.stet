@@ -1,6 +1,8 @@
 // Traces a verdict back to the answers that decided it.
-import ./questionnaire { Alternative, Condition, Question, Test }
+import ./questionnaire { Alternative, Condition, Gate, Question, Test }
 import ./route { Step, Verdict }
+
+part causes_meaning
 
 // The positions of some questions, in order.
 pub type Causes = List<Size>
@@ -16,9 +18,17 @@ pub spec fn are_sound(known: [Causes], steps: [Step]) -> Bool {
 pub fn of_questions(questions: [Question], steps: [Step]) -> List<Causes> {
   require steps.size == questions.size
   claim result.size == questions.size and are_sound(result, steps)
+  claim are_exact(result, questions, steps)
 
   var known = List<Causes>()
-  for at, question in questions { known.push(of_question(question, steps[..at], known)) }
+  for at, question in questions {
+    invariant known.size == at and are_sound(known, steps) and are_exact(known, questions, steps)
+
+    spec earlier = known
+    known.push(of_question(question, steps[..at], known))
+    prove known[..at] == earlier
+    prove every before in 0..at { known[..before] == earlier[..before] }
+  }
 
   known
 }
@@ -26,12 +36,28 @@ pub fn of_questions(questions: [Question], steps: [Step]) -> List<Causes> {
 fn of_question(question: Question, steps: [Step], known: [Causes]) -> Causes {
   proved require are_sound(known, steps)
   claim every cause in result { route.is_relied_on(steps, cause) }
+  claim every cause: Size {
+    result.has(cause) == question_rests_on(cause, question, steps, known)
+  }
 
   verdict = route.question_verdict(question, steps)
   if verdict is :skipped | :unknown { return [] }
 
-  deciding = question.gates.filter(gate => route.gate_verdict(gate, steps) == verdict)
-  in_order(deciding.flat_map(gate => of_condition(gate.condition, steps, known)))
+  var cited = List<Size>()
+  for at, gate in question.gates {
+    invariant every cause in cited { route.is_relied_on(steps, cause) }
+    invariant every cause: Size {
+      cited.has(cause) == any each in question.gates[..at] {
+        decides(each, question, steps) and condition_rests_on(cause, each.condition, steps, known)
+      }
+    }
+
+    if route.gate_verdict(gate, steps) == verdict {
+      cited += of_condition(gate.condition, steps, known)
+    }
+  }
+
+  in_order(cited)
 }
 
 // Returns the answers that make a condition apply, or that rule it out. `known` has the causes of
@@ -40,11 +66,26 @@ pub fn of_condition(condition: Condition, steps: [Step], known: [Causes]) -> Cau
   proved require are_sound(known, steps)
   proved require route.is_true(condition, steps) or route.is_false(condition, steps)
   claim every cause in result { route.is_relied_on(steps, cause) }
+  claim every cause: Size {
+    result.has(cause) == condition_rests_on(cause, condition, steps, known)
+  }
 
   verdict = route.condition_verdict(condition, steps)
-  deciding =
-    condition.alternatives.filter(each => route.alternative_verdict(each, steps) == verdict)
-  in_order(deciding.flat_map(alternative => of_alternative(alternative, verdict, steps, known)))
+  var cited = List<Size>()
+  for at, alternative in condition.alternatives {
+    invariant every cause in cited { route.is_relied_on(steps, cause) }
+    invariant every cause: Size {
+      cited.has(cause) == any each in condition.alternatives[..at] {
+        alternative_rests_on(cause, each, verdict == :applies, steps, known)
+      }
+    }
+
+    if route.alternative_verdict(alternative, steps) == verdict {
+      cited += of_alternative(alternative, verdict, steps, known)
+    }
+  }
+
+  in_order(cited)
 }
 
 fn of_alternative(
@@ -55,10 +96,29 @@ fn of_alternative(
 ) -> List<Size> {
   proved require are_sound(known, steps)
   proved require verdict is :applies | :ruled_out
-  claim every cause in result { route.is_relied_on(steps, cause) }
+  proved require if verdict == :applies {
+    every test in alternative.tests { route.test_is_true(test, steps) }
+  }
 
-  deciding = alternative.tests.filter(test => route.test_verdict(test, steps) == verdict)
-  deciding.flat_map(test => of_test(test, steps, known))
+  claim every cause in result { route.is_relied_on(steps, cause) }
+  claim every cause: Size {
+    result.has(cause) == alternative_rests_on(cause, alternative, verdict == :applies, steps, known)
+  }
+
+  var cited = List<Size>()
+  for at, test in alternative.tests {
+    invariant every cause in cited { route.is_relied_on(steps, cause) }
+    invariant every cause: Size {
+      cited.has(cause) == any each in alternative.tests[..at] {
+        (verdict == :applies or route.test_is_false(each, steps))
+          and test_rests_on(cause, each, steps, known)
+      }
+    }
+
+    if route.test_verdict(test, steps) == verdict { cited += of_test(test, steps, known) }
+  }
+
+  cited
 }
 
 // A farmer isn't asked about a question that was ruled out, but about the answers that ruled it
@@ -67,6 +127,9 @@ fn of_test(test: Test, steps: [Step], known: [Causes]) -> List<Size> {
   proved require are_sound(known, steps)
   proved require route.test_is_true(test, steps) or route.test_is_false(test, steps)
   claim every cause in result { route.is_relied_on(steps, cause) }
+  claim every cause: Size {
+    result.has(cause) == test_rests_on(cause, test, steps, known)
+  }
 
   test.questions().flat_map(question => {
     if steps[question].verdict == :ruled_out { known[question] } else { [question] }
@@ -74,7 +137,7 @@ fn of_test(test: Test, steps: [Step], known: [Causes]) -> List<Size> {
 }
 
 fn in_order(positions: [Size]) -> Causes {
-  claim every position in result { positions.has(position) }
+  claim every position: Size { result.has(position) == positions.has(position) }
 
   Set.of(positions).keys().sorted()
 }

@@ -45,6 +45,9 @@ pub fn find(census: Questionnaire, sent: [List<Text>], steps: [Step]) -> List<Fi
     }
   }
 
+  // The causes are all the answers that decided the point, and no others.
+  claim any known: List<Causes> { cite_their_causes(census, steps, known, result) }
+
   known = causes.of_questions(census.questions, steps)
   var found = List<Finding>()
   for at, question in census.questions {
@@ -62,6 +65,7 @@ pub fn find(census: Questionnaire, sent: [List<Text>], steps: [Step]) -> List<Fi
     }
   }
 
+  prove cite_their_causes(census, steps, known, found)
   found
 }
 
@@ -97,6 +101,26 @@ spec fn is_problem(
     :conflict(at) =>
       at < census.conflicts.size and route.is_true(census.conflicts[at].condition, steps)
   }
+}
+
+spec fn cite_their_causes(
+  census: Questionnaire,
+  steps: [Step],
+  known: [Causes],
+  found: [Finding],
+) -> Bool {
+  known.size == steps.size
+    and causes.are_exact(known, census.questions, steps)
+    and every finding in found {
+      match finding.problem {
+        :missing(at) | :unclear(at, _) | :contradiction(at) =>
+          at < known.size and finding.causes == known[at]
+        :conflict(at) => at < census.conflicts.size and every cause: Size {
+          finding.causes.has(cause)
+            == causes.condition_rests_on(cause, census.conflicts[at].condition, steps, known)
+        }
+      }
+    }
 }
 
 spec fn question_of(problem: Problem) -> Int? {

@@ -36,6 +36,9 @@ pub fn question_verdict(question: Question, route: [Step]) -> Verdict {
 }
 
 pub fn gate_verdict(gate: Gate, route: [Step]) -> Verdict {
+  claim (result == :applies) == is_true(gate.condition, route)
+  claim (result == :ruled_out) == (gate.kind == :only_if and is_false(gate.condition, route))
+
   verdict = condition_verdict(gate.condition, route)
   if gate.kind == :ask_if and verdict == :ruled_out { :skipped } else { verdict }
 }
@@ -48,6 +51,9 @@ pub fn condition_verdict(condition: Condition, route: [Step]) -> Verdict {
 }
 
 pub fn alternative_verdict(alternative: Alternative, route: [Step]) -> Verdict {
+  claim (result == :applies) == every test in alternative.tests { test_is_true(test, route) }
+  claim (result == :ruled_out) == any test in alternative.tests { test_is_false(test, route) }
+
   all_of(alternative.tests.map(test => test_verdict(test, route)))
 }
 
