@@ -1,8 +1,8 @@
 // Traces a verdict back to the answers that decided it.
-import ./questionnaire { Alternative, Condition, Gate, Question, Test }
+import ./questionnaire { Alternative, Condition, Gate, Question, Sum, Test }
 import ./route { Step, Verdict }
 
-part causes_meaning
+part causes_meaning, causes_suffice
 
 // The positions of some questions, in order.
 pub type Causes = List<Size>

@@ -48,6 +48,11 @@ pub fn find(census: Questionnaire, sent: [List<Text>], steps: [Step]) -> List<Fi
   // The causes are all the answers that decided the point, and no others.
   claim any known: List<Causes> { cite_their_causes(census, steps, known, result) }
 
+  // So the causes on a sheet are enough to explain its points.
+  claim if route.follows_the_rules(census.questions, steps) {
+    every finding in result { is_explained(census, steps, finding) }
+  }
+
   known = causes.of_questions(census.questions, steps)
   var found = List<Finding>()
   for at, question in census.questions {
@@ -66,6 +71,12 @@ pub fn find(census: Questionnaire, sent: [List<Text>], steps: [Step]) -> List<Fi
   }
 
   prove cite_their_causes(census, steps, known, found)
+  prove every finding in found {
+    if route.follows_the_rules(census.questions, steps) { is_explained(census, steps, finding) }
+  } by {
+    exact_causes_explain(census, sent, steps, known, finding)
+  }
+
   found
 }
 
@@ -111,16 +122,78 @@ spec fn cite_their_causes(
 ) -> Bool {
   known.size == steps.size
     and causes.are_exact(known, census.questions, steps)
-    and every finding in found {
-      match finding.problem {
-        :missing(at) | :unclear(at, _) | :contradiction(at) =>
-          at < known.size and finding.causes == known[at]
-        :conflict(at) => at < census.conflicts.size and every cause: Size {
-          finding.causes.has(cause)
-            == causes.condition_rests_on(cause, census.conflicts[at].condition, steps, known)
-        }
-      }
+    and every finding in found { cites_its_causes(census, steps, known, finding) }
+}
+
+spec fn cites_its_causes(
+  census: Questionnaire,
+  steps: [Step],
+  known: [Causes],
+  finding: Finding,
+) -> Bool {
+  match finding.problem {
+    :missing(at) | :unclear(at, _) | :contradiction(at) =>
+      at < known.size and finding.causes == known[at]
+    :conflict(at) => at < census.conflicts.size and every cause: Size {
+      finding.causes.has(cause)
+        == causes.condition_rests_on(cause, census.conflicts[at].condition, steps, known)
     }
+  }
+}
+
+// Any farm that gave the cited answers is asked that question too, has it ruled out too, or has the
+// same conflict. So a point that cites nothing is one that's asked of every farm.
+pub spec fn is_explained(census: Questionnaire, steps: [Step], finding: Finding) -> Bool {
+  opaque
+  every other: List<Step> {
+    if route.follows_the_rules(census.questions, other)
+        and causes.agrees_on(finding.causes, steps, other) {
+      arises_on(census, other, finding.problem)
+    }
+  }
+}
+
+spec fn arises_on(census: Questionnaire, steps: [Step], problem: Problem) -> Bool {
+  match problem {
+    :missing(at) | :unclear(at, _) => at < steps.size and steps[at].verdict == :applies
+    :contradiction(at) => route.was_ruled_out(steps, at)
+    :conflict(at) =>
+      at < census.conflicts.size and route.is_true(census.conflicts[at].condition, steps)
+  }
+}
+
+proof fn exact_causes_explain(
+  census: Questionnaire,
+  sent: [List<Text>],
+  steps: [Step],
+  known: [Causes],
+  finding: Finding,
+) {
+  require route.follows_the_rules(census.questions, steps),
+    is_problem(census, sent, steps, finding.problem)
+  require known.size == steps.size, causes.are_exact(known, census.questions, steps)
+  require cites_its_causes(census, steps, known, finding)
+  claim is_explained(census, steps, finding)
+
+  prove every other: List<Step> {
+    if route.follows_the_rules(census.questions, other)
+        and causes.agrees_on(finding.causes, steps, other) {
+      arises_on(census, other, finding.problem)
+    }
+  } by {
+    match finding.problem {
+      :missing(at) | :unclear(at, _) | :contradiction(at) =>
+        causes.causes_settle_a_question(census.questions, steps, known, other, at)
+      :conflict(at) => causes.causes_settle_a_conflict(
+        census.questions,
+        steps,
+        known,
+        other,
+        census.conflicts[at].condition,
+        finding.causes,
+      )
+    }
+  }
 }
 
 spec fn question_of(problem: Problem) -> Int? {

@@ -67,11 +67,11 @@ spec fn is_met(choice: ChoiceTest, answer: Answer) -> Bool {
   choice.is_chosen == (answer is :choices(choices) and choices.has(choice.option))
 }
 
-spec fn is_known(sum: Sum, route: [Step]) -> Bool {
+pub spec fn is_known(sum: Sum, route: [Step]) -> Bool {
   every at in sum.questions { is_relied_on(route, at) or was_ruled_out(route, at) }
 }
 
-spec fn has_a_value(sum: Sum, route: [Step]) -> Bool {
+pub spec fn has_a_value(sum: Sum, route: [Step]) -> Bool {
   sum.questions.is_empty() or any at in sum.questions { is_relied_on(route, at) }
 }
 
@@ -82,7 +82,7 @@ spec fn compares(comparison: Comparison, route: [Step]) -> Bool {
   comparison.operator is :equal | :at_most | :at_least
 }
 
-spec fn value_of(sum: Sum, route: [Step]) -> Int {
+pub spec fn value_of(sum: Sum, route: [Step]) -> Int {
   sum.constants.sum(constant => constant.units) + sum.questions.sum(at => units_at(route, at))
 }
 
