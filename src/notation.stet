@@ -14,10 +14,17 @@ const quote_or_line_end = ascii_set("\"\n")
 
 // `census` has all that has been read so far, and `section` is the one that new questions go in.
 type Parser { input: Scanner, census: Questionnaire, section: Section? = none }
+  claim @census.is_well_formed()
+  claim if @section is some(section) {
+    questionnaire.are_before(section.gates, @census.questions.size)
+  }
+
 type Section { title: Text, gates: List<Gate> }
 
 // Fails with the first mistake, and its line and column.
 pub fn parse(text: Str) -> Questionnaire {
+  claim if succeeds { result.is_well_formed() }
+
   var parser = Parser {
     input: scan.new(text.trim_prefix("\u{feff}"), scan.Comments { line: "#" }),
     census: Questionnaire { title: "" },
@@ -78,12 +85,21 @@ fn Parser.read_question(edit self) {
     question.gates = section.gates
   }
 
-  while @read_detail(edit question) {}
+  while @read_detail(edit question) {
+    invariant every earlier in @census.questions { earlier.name != question.name }
+    invariant questionnaire.are_before(question.gates, @census.questions.size)
+  }
+
   @census.questions.push(question)
 }
 
 // Reads one of the details that may follow a question's kind. Returns false if there are no more.
 fn Parser.read_detail(edit self, edit question: Question) -> Bool {
+  claim question.name == old question.name
+  claim if questionnaire.are_before(old question.gates, @census.questions.size) {
+    questionnaire.are_before(question.gates, @census.questions.size)
+  }
+
   start = @next_offset()
   if @read_gate() is some(gate) {
     question.gates.push(gate)
@@ -144,6 +160,8 @@ fn Parser.read_options(edit self) -> List<Text> {
 }
 
 fn Parser.read_gate(edit self) -> Gate? {
+  claim if succeeds and result is some(gate) { gate.condition.is_before(@census.questions.size) }
+
   is_only = @eat("only")
   if not is_only and not @eat("ask") { return none }
 
@@ -152,6 +170,8 @@ fn Parser.read_gate(edit self) -> Gate? {
 }
 
 fn Parser.read_condition(edit self) -> Condition {
+  claim if succeeds { result.is_before(@census.questions.size) }
+
   var alternatives = List<Alternative>()
   loop {
     var tests: List<Test> = [@read_test()]
@@ -163,6 +183,8 @@ fn Parser.read_condition(edit self) -> Condition {
 
 // The kind of the question that a test begins with says what sort of test it is.
 fn Parser.read_test(edit self) -> Test {
+  claim if succeeds { result.is_before(@census.questions.size) }
+
   before = @input
   question = @read_reference()
   match copy @census.questions[question].kind {
@@ -202,6 +224,8 @@ fn Parser.read_operator(edit self) -> Operator {
 }
 
 fn Parser.read_sum(edit self) -> Sum {
+  claim if succeeds { result.is_before(@census.questions.size) }
+
   var sum = Sum {}
   loop {
     if @input.skip_to_token() is some(byte) and byte.is_letter() {

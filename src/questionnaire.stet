@@ -50,6 +50,11 @@ pub table Operator | symbol: Str {
 
 // Returns the position of the question that has this name.
 pub fn Questionnaire.find(self, name: Str) -> Size? {
+  claim if result is some(at) { at < @questions.size and @questions[at].name == name }
+  claim if result is none {
+    every question in @questions { question.name != name }
+  }
+
   @questions.find_where(question => question.name == name)
 }
 
@@ -59,4 +64,33 @@ pub fn Test.questions(self) -> List<Size> {
     :choice(choice) => [choice.question]
     :comparison(comparison) => comparison.left.questions + comparison.right.questions
   }
+}
+
+// No two questions share a field, and no condition names a question that hasn't been reached yet.
+pub spec fn Questionnaire.is_well_formed(self) -> Bool {
+  @questions.all_distinct(question => question.name)
+    and (every at in 0..@questions.size { are_before(@questions[at].gates, at) })
+    and every conflict in @conflicts { conflict.condition.is_before(@questions.size) }
+}
+
+// They only name questions before the one at `end`.
+pub spec fn are_before(gates: [Gate], end: Int) -> Bool {
+  every gate in gates { gate.condition.is_before(end) }
+}
+
+pub spec fn Condition.is_before(self, end: Int) -> Bool {
+  every alternative in @alternatives {
+    every test in alternative.tests { test.is_before(end) }
+  }
+}
+
+pub spec fn Test.is_before(self, end: Int) -> Bool {
+  match self {
+    :choice(choice) => choice.question < end
+    :comparison(comparison) => comparison.left.is_before(end) and comparison.right.is_before(end)
+  }
+}
+
+pub spec fn Sum.is_before(self, end: Int) -> Bool {
+  every at in @questions { at < end }
 }
