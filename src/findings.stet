@@ -18,13 +18,7 @@ pub data Finding { problem: Problem, causes: Causes }
 pub fn find(census: Questionnaire, sent: [List<Text>], steps: [Step]) -> List<Finding> {
   require sent.size == census.questions.size, steps.size == census.questions.size
 
-  // Only real problems are reported, and none is left out.
-  claim every finding in result { is_problem(census, sent, steps, finding.problem) }
-  claim every problem: Problem {
-    if is_problem(census, sent, steps, problem) {
-      any finding in result { finding.problem == problem }
-    }
-  }
+  claim are_the_problems(census, sent, steps, result)
 
   // Nobody is called about a question that they were spared, or whose route is unknown. Nor about
   // one that was ruled out, unless something that they wrote there says something.
@@ -56,12 +50,47 @@ pub fn find(census: Questionnaire, sent: [List<Text>], steps: [Step]) -> List<Fi
   known = causes.of_questions(census.questions, steps)
   var found = List<Finding>()
   for at, question in census.questions {
+    invariant found.all_distinct(finding => finding.problem)
+    invariant every finding in found {
+      question_of(finding.problem) is some(earlier) and earlier < at
+    }
+
+    invariant every finding in found {
+      is_problem(census, sent, steps, finding.problem)
+        and cites_its_causes(census, steps, known, finding)
+    }
+
+    invariant every problem: Problem {
+      if is_problem(census, sent, steps, problem)
+          and question_of(problem) is some(earlier)
+          and earlier < at {
+        any finding in found { finding.problem == problem }
+      }
+    }
+
     if problem_with(at, question, sent[at], steps[at]) is some(problem) {
       found.push(Finding { problem, causes: known[at] })
     }
   }
 
   for at, conflict in census.conflicts {
+    invariant found.all_distinct(finding => finding.problem)
+    invariant every finding in found {
+      if finding.problem is :conflict(earlier) { earlier < at }
+    }
+
+    invariant every finding in found {
+      is_problem(census, sent, steps, finding.problem)
+        and cites_its_causes(census, steps, known, finding)
+    }
+
+    invariant every problem: Problem {
+      if is_problem(census, sent, steps, problem)
+          and (if problem is :conflict(earlier) { earlier < at }) {
+        any finding in found { finding.problem == problem }
+      }
+    }
+
     if route.condition_verdict(conflict.condition, steps) == :applies {
       found.push(Finding {
         problem: :conflict(at),
@@ -90,7 +119,23 @@ fn problem_with(at: Size, question: Question, values: [Text], step: Step) -> Pro
   }
 }
 
-spec fn is_problem(
+// Only real problems are reported, each of them once, and none is left out.
+pub spec fn are_the_problems(
+  census: Questionnaire,
+  sent: [List<Text>],
+  steps: [Step],
+  found: [Finding],
+) -> Bool {
+  (every finding in found { is_problem(census, sent, steps, finding.problem) })
+    and found.all_distinct(finding => finding.problem)
+    and every problem: Problem {
+      if is_problem(census, sent, steps, problem) {
+        any finding in found { finding.problem == problem }
+      }
+    }
+}
+
+pub spec fn is_problem(
   census: Questionnaire,
   sent: [List<Text>],
   steps: [Step],
@@ -114,7 +159,7 @@ spec fn is_problem(
   }
 }
 
-spec fn cite_their_causes(
+pub spec fn cite_their_causes(
   census: Questionnaire,
   steps: [Step],
   known: [Causes],
@@ -196,7 +241,7 @@ proof fn exact_causes_explain(
   }
 }
 
-spec fn question_of(problem: Problem) -> Int? {
+pub spec fn question_of(problem: Problem) -> Int? {
   match problem {
     :missing(at) | :unclear(at, _) | :contradiction(at) => at
     :conflict(_) => none

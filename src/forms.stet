@@ -1,8 +1,11 @@
 // Checks one saved form against the questionnaire.
+import unicode
 import ./answers
+import ./causes { Causes }
 import ./findings { Finding }
-import ./questionnaire { Questionnaire }
+import ./questionnaire { Question, Questionnaire }
 import ./route { Step }
+import ./splitter { Part }
 import ./submission { Caps, Refusal }
 
 // `sent` and `steps` have an item for each question.
@@ -14,8 +17,63 @@ pub data CheckedForm {
 }
 
 pub fn check(census: Questionnaire, saved: [u8], caps: Caps) -> CheckedForm {
+  proved require census.is_well_formed()
+
+  // The answers are those in this form's parts, which were opened under these caps.
+  claim if succeeds {
+    any submission.open(opened, limits) returned parts {
+      opened == saved
+        and limits == caps
+        and are_sorted_from(parts, census, result.sent, result.unknown_fields)
+    }
+  }
+
+  claim if succeeds { result.is_judged_by(census) }
+
+  // A form that opens is only refused if it can't be read as answers to this census.
+  claim if fails {
+    submission.open failed _
+      or any submission.open(_, _) returned parts { not are_answers_to(census, parts) }
+  }
+
+  // In the farmer's terms, a blank gets a call exactly if its question is required and was to be
+  // asked.
+  claim if succeeds {
+    every at, question in census.questions {
+      (any finding in result.findings { finding.problem == :missing(at) })
+        == (question.is_required
+          and route.is_asked(question, result.steps[..at])
+          and every value in result.sent[at] { unicode.trim(value).is_empty() })
+    }
+  }
+
+  (sent, unknown_fields) = sort_parts(census, submission.open(saved, caps))
+  given = List.filled_by(sent.size, at => answers.interpret(census.questions[at].kind, sent[at]))
+  steps = route.walk(census.questions, given)
+  found = findings.find(census, sent, steps)
+  prove every at, question in census.questions {
+    findings.is_problem(census, sent, steps, :missing(at))
+      == (question.is_required
+        and route.is_asked(question, steps[..at])
+        and every value in sent[at] { unicode.trim(value).is_empty() })
+  }
+
+  CheckedForm { sent, steps, findings: found, unknown_fields }
+}
+
+// Returns the values for each question, and the names of the other fields.
+fn sort_parts(census: Questionnaire, parts: [Part]) -> (List<List<Text>>, List<Text>) {
+  proved require census.is_well_formed()
+  claim succeeds == are_answers_to(census, parts)
+  claim if succeeds { are_sorted_from(parts, census, result.0, result.1) }
+
   var sent = List.filled(census.questions.size, List<Text>()), unknown_fields = List<Text>()
-  for part in submission.open(saved, caps) {
+  for done, part in parts {
+    invariant are_sorted_from(parts[..done], census, sent, unknown_fields)
+    invariant every earlier in parts[..done] {
+      if is_known(earlier, census) { is_utf8(earlier.content) }
+    }
+
     name = part.name.utf8_lossy()
     if census.find(name) is some(at) {
       sent[at].push(part.content.utf8() else fail Refusal.not_utf8(name))
@@ -27,9 +85,48 @@ pub fn check(census: Questionnaire, saved: [u8], caps: Caps) -> CheckedForm {
   // Some other survey's form would look like a farmer who had answered nothing.
   if sent.all(values => values.is_empty()) { fail Refusal.no_known_field }
 
-  given = List.filled_by(sent.size, at => answers.interpret(census.questions[at].kind, sent[at]))
-  steps = route.walk(census.questions, given)
-  CheckedForm { sent, steps, findings: findings.find(census, sent, steps), unknown_fields }
+  (sent, unknown_fields)
+}
+
+// Each question has the contents of just the parts that bear its name, in order.
+spec fn are_sorted_from(
+  parts: [Part],
+  census: Questionnaire,
+  sent: [List<Text>],
+  unknown_fields: [Text],
+) -> Bool {
+  sent.size == census.questions.size
+    and (every at, question in census.questions {
+      sent[at].map(value => value.bytes)
+        == parts.filter(part => is_for(part, question)).map(part => part.content)
+    })
+    and unknown_fields.map(name => name.bytes)
+      == parts.filter(part => not is_known(part, census)).map(part => part.name.utf8_lossy())
+}
+
+spec fn are_answers_to(census: Questionnaire, parts: [Part]) -> Bool {
+  (any part in parts { is_known(part, census) }) and every part in parts {
+    if is_known(part, census) { is_utf8(part.content) }
+  }
+}
+
+spec fn is_known(part: Part, census: Questionnaire) -> Bool {
+  any question in census.questions { is_for(part, question) }
+}
+
+spec fn is_for(part: Part, question: Question) -> Bool { part.name.utf8_lossy() == question.name }
+
+// The route and the findings are the ones that follow from what was sent.
+pub spec fn CheckedForm.is_judged_by(self, census: Questionnaire) -> Bool {
+  @sent.size == census.questions.size
+    and route.follows_the_rules(census.questions, @steps)
+    and (every at, question in census.questions {
+      answers.interpret(question.kind, @sent[at]) returns _
+        and @steps[at].answer == answers.interpret(question.kind, @sent[at])
+    })
+    and findings.are_the_problems(census, @sent, @steps, @findings)
+    and (any known: List<Causes> { findings.cite_their_causes(census, @steps, known, @findings) })
+    and every finding in @findings { findings.is_explained(census, @steps, finding) }
 }
 
 // Returns the farm's id as it was written, or none if the form doesn't give one.

@@ -45,6 +45,8 @@ fn read_form(folder: io.Folder, name: Str, max_bytes: Cap) -> List<u8> {
 }
 
 fn check_folder(census: Questionnaire, folder: io.Folder, names: [Text], caps: Caps) -> Report {
+  proved require census.is_well_formed()
+
   var report = Report.new()
   for name in names {
     form = forms.check(census, read_form(folder, name, caps.form_bytes), caps) catch refusal {

@@ -30,6 +30,9 @@ pub fn open(saved: [u8], caps: Caps) -> List<Part> {
       and result.all(part => part.content.size <= caps.part_bytes)
   }
 
+  // Its parts are the ones that Go returned, with none dropped or changed.
+  claim if succeeds { last Splitter.split returned parts and parts == result }
+
   if saved.size > caps.form_bytes { fail Refusal.too_large(caps.form_bytes) }
 
   parts = split_within(find_body(saved), caps)
