@@ -4,6 +4,7 @@ import unicode
 import ./answers { Amount, Bounds, Flaw, Kind }
 import ./findings { Finding }
 import ./forms { CheckedForm }
+import ./pieces
 import ./questionnaire { Questionnaire }
 
 const max_shown_width = 160
@@ -11,78 +12,132 @@ const max_shown_width = 160
 // Makes outside text fit on one line, so that it can't pass for part of the sheet or steer a
 // terminal.
 pub fn shown(text: Str) -> Text {
+  claim every byte in result.bytes { byte >= ' ' and byte != 127 }
+
   line = printf.replace_control_chars(text.replace("\r\n", " ").replace("\n", " "))
   unicode.truncate(line, max_shown_width, "…")
 }
 
-type Sheet { census: read Questionnaire, form: read CheckedForm, text: Text = "" }
-
 pub fn write(census: Questionnaire, file_name: Str, form: CheckedForm) -> Text {
-  var sheet = Sheet { census, form }
-  sheet.add_heading(file_name)
-  for finding in form.findings { sheet.add_finding(finding) }
-  sheet.add_notes()
-  sheet.text
+  // A sheet has one point for each finding, and no others.
+  claim result == heading(census, file_name, form) + points(census, form) + notes(form)
+  claim has_every_point(result, census, form)
+
+  top = heading(census, file_name, form)
+  middle = points(census, form)
+  bottom = notes(form)
+  proof pieces.joined_has_both(top, middle)
+  proof pieces.joined_has_both(top.bytes + middle.bytes, bottom)
+  top + middle + bottom
 }
 
-fn Sheet.line(edit self, line: Str) { @text.add("{line}\n") }
-
-fn Sheet.add_heading(edit self, file_name: Str) {
-  @line("Form: {shown(file_name)}")
-  for at, question in @census.questions {
-    if question.is_contact { @line("{question.prompt}: {@written(at) else "(blank)"}") }
+pub spec fn has_every_point(text: [u8], census: Questionnaire, form: CheckedForm) -> Bool {
+  every finding in form.findings {
+    point(census, form, finding) returns _ and text.contains(point(census, form, finding))
   }
 }
 
-fn Sheet.add_finding(edit self, finding: Finding) {
-  (headline, question, link) = match finding.problem {
-    :missing(at) => ("MISSING: a required question was left blank.", some(at), "Asked because of:")
-    :unclear(at, flaw) => ("UNCLEAR: {flaw_text(flaw)}.", some(at), "Asked because of:")
-    :contradiction(at) =>
-      ("CONFLICT: an earlier answer rules this one out.", some(at), "Ruled out by:")
-    :conflict(at) => ("CONFLICT: {@census.conflicts[at].message}", none, "")
-  }
-
-  @line("\n[ ] {headline}")
-  if question is some(at) {
-    @add_answer(at)
-    if finding.problem is not :contradiction(_) {
-      @line("        Expected: {expected(@census.questions[at].kind)}")
+fn heading(census: Questionnaire, file_name: Str, form: CheckedForm) -> Text {
+  var text = "Form: {shown(file_name)}\n"
+  for at, question in census.questions {
+    if question.is_contact {
+      text.add("{question.prompt}: {written(form.sent[at]) else "(blank)"}\n")
     }
-
-    @line("    {if finding.causes.is_empty() { "Asked of every farm." } else { link }}")
   }
 
-  for cause in finding.causes { @add_answer(cause) }
+  text
 }
 
-fn Sheet.add_answer(edit self, at: Size) {
-  question = @census.questions[at]
+fn points(census: Questionnaire, form: CheckedForm) -> Text {
+  claim result == form.findings.map(finding => point(census, form, finding)).join("")
+  claim has_every_point(result, census, form)
+
+  texts = form.findings.map(finding => point(census, form, finding))
+  proof pieces.join_has_each(texts, "")
+  texts.join("")
+}
+
+fn point(census: Questionnaire, form: CheckedForm, finding: Finding) -> Text {
+  // It quotes the question that it's about, and each answer that made that a problem.
+  claim if findings.question_of(finding.problem) is some(at) {
+    result.contains(quote(census, form, at))
+  }
+
+  claim if finding.problem is :conflict(at) { result.contains(census.conflicts[at].message) }
+  claim every cause in finding.causes { result.contains(quote(census, form, cause)) }
+
+  problem = problem_text(census, form, finding)
+  quotes = finding.causes.map(cause => quote(census, form, cause))
+  proof pieces.join_has_each(quotes, "")
+  proof pieces.joined_has_both(problem, quotes.join(""))
+  problem + quotes.join("")
+}
+
+fn problem_text(census: Questionnaire, form: CheckedForm, finding: Finding) -> Text {
+  claim if findings.question_of(finding.problem) is some(at) {
+    result.contains(quote(census, form, at))
+  }
+
+  claim if finding.problem is :conflict(at) { result.contains(census.conflicts[at].message) }
+
+  (headline, at, link) = match finding.problem {
+    :missing(at) => ("MISSING: a required question was left blank.", at, "Asked because of:")
+    :unclear(at, flaw) => ("UNCLEAR: {flaw_text(flaw)}.", at, "Asked because of:")
+    :contradiction(at) => ("CONFLICT: an earlier answer rules this one out.", at, "Ruled out by:")
+    :conflict(at) => return "\n[ ] CONFLICT: {census.conflicts[at].message}\n"
+  }
+
+  hint = if finding.problem is :contradiction(_) {
+    ""
+  } else {
+    "        Expected: {expected(census.questions[at].kind)}\n"
+  }
+
+  why = if finding.causes.is_empty() { "Asked of every farm." } else { link }
+  "\n[ ] {headline}\n{quote(census, form, at)}{hint}    {why}\n"
+}
+
+fn quote(census: Questionnaire, form: CheckedForm, at: Size) -> Text {
+  // It has this question's wording, and what was written for it.
+  claim result.contains(census.questions[at].prompt)
+  claim if written(form.sent[at]) is some(words) { result.contains(words) }
+
+  question = census.questions[at]
   section = question.section.map(title => " ({title})") else ""
-  @line("      Q{at + 1}{section} {question.prompt}")
-  if @written(at) is some(words) { @line("        Answered: \"{words}\"") }
+  wording = "      Q{at + 1}{section} {question.prompt}\n"
+  words = written(form.sent[at]) else return wording
+  answer = "        Answered: \"{words}\"\n"
+  prove wording.contains(question.prompt) and answer.contains(words)
+  proof pieces.joined_has_both(wording, answer)
+  wording + answer
 }
 
-fn Sheet.add_notes(edit self) {
-  var unchecked = List<Text>()
-  for at, step in @form.steps {
+fn notes(form: CheckedForm) -> Text {
+  var text = "", unchecked = List<Text>()
+  for at, step in form.steps {
     if step.verdict == :unknown { unchecked.push("Q{at + 1}") }
   }
 
   if not unchecked.is_empty() {
-    @line(
-      "\nNot checked, since a blank or unclear answer leaves the route unknown: {unchecked.join(", ")}"
+    text.add(
+      "\nNot checked, since a blank or unclear answer leaves the route unknown: {unchecked.join(", ")}\n"
     )
   }
 
-  if not @form.unknown_fields.is_empty() {
-    @line("\nIgnored, since the rules have no such field: {shown(@form.unknown_fields.join(", "))}")
+  if not form.unknown_fields.is_empty() {
+    text.add(
+      "\nIgnored, since the rules have no such field: {shown(form.unknown_fields.join(", "))}\n"
+    )
   }
+
+  text
 }
 
 // Returns the farmer's own words, or none for a blank.
-fn Sheet.written(self, at: Size) -> Text? {
-  values = answers.filled_in(@form.sent[at])
+fn written(sent: [Text]) -> Text? {
+  claim (result is none) == sent.all(value => unicode.trim(value).is_empty())
+
+  values = answers.filled_in(sent)
   if values.is_empty() { none } else { shown(values.join(", ")) }
 }
 
