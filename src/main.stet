@@ -35,6 +35,10 @@ fn read_rules(file: cli.File) -> Questionnaire {
 }
 
 fn read_form(folder: io.Folder, name: Str, max_bytes: Cap) -> List<u8> {
+  claim if succeeds {
+    last io.Folder.read(_, file, _) returned saved and file == name and saved == result
+  }
+
   folder.read(name, max_bytes) catch e {
     fail match e.reason {
       :too_large => Refusal.too_large(max_bytes)
@@ -47,8 +51,29 @@ fn read_form(folder: io.Folder, name: Str, max_bytes: Cap) -> List<u8> {
 fn check_folder(census: Questionnaire, folder: io.Folder, names: [Text], caps: Caps) -> Report {
   proved require census.is_well_formed()
 
+  // Every file is checked or set aside, exactly once.
+  claim result.files.map(file => file.name) == names
+
+  // What's filed under a name is the result of checking that file, under these rules and caps.
+  claim before Report.add_checked(_, rules, name, form) {
+    rules == census
+      and last read_form(_, file, _) returned saved
+      and file == name
+      and last forms.check(used, checked, limits) returned found
+      and used == census
+      and checked == saved
+      and limits == caps
+      and found == form
+  }
+
+  // A form that has been checked is never set aside instead.
+  claim result.files.count(file => file.farm is not none)
+    == forms.check.calls.count(call => call.result is not none)
+
   var report = Report.new()
-  for name in names {
+  for at, name in names {
+    invariant report.files.map(file => file.name) == names[..at]
+
     form = forms.check(census, read_form(folder, name, caps.form_bytes), caps) catch refusal {
       report.add_set_aside(name, refusal)
       continue

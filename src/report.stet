@@ -5,30 +5,92 @@ import ./questionnaire { Questionnaire }
 import ./sheet { shown }
 import ./submission { Refusal }
 
-pub type Report { farms: Map<FarmKey, Farm>, set_aside: List<Text> }
+pub type Report {
+  farms: Map<FarmKey, Farm>,
+  set_aside: List<Text>,
+  pub readonly files: ProofOnly<List<File>>,  // all that have been added, in order
+}
+  // Each file is in one place, which is its farm's sheet or the list of those set aside.
+  claim @set_aside == texts_under(none, @files)
+  claim every key, farm in @farms {
+    farm.forms == texts_under(key, @files) and not farm.forms.is_empty()
+  }
+  claim every file in @files {
+    if file.farm is some(key) { @farms.has(key) }
+  }
+  claim @farms.values().sum(farm => farm.forms.size) + @set_aside.size == @files.size
 
-// A form with no farm id is a farm by itself.
-type FarmKey = id(Text) | file(Text)
-type Farm { heading: Text, forms: List<Text> = [], points: Int = 0 }
-
-pub fn Report.new() -> Report { Report { farms: Map(), set_aside: [] } }
-
-pub fn Report.add_checked(edit self, census: Questionnaire, file_name: Str, form: CheckedForm) {
-  (key, heading) = match form.farm_id(census) {
-    some(id) => (FarmKey.id(unicode.name_key(id)), "Farm {shown(id)}")
-    none => (FarmKey.file(file_name), "Farm with no id")
+  // A farm's points are those of its forms.
+  claim every key, farm in @farms {
+    farm.points == @files.filter(file => file.farm == key).sum(file => file.points)
   }
 
+// `farm` is none if the file was set aside. `text` is its sheet, or else its line on the cover.
+pub spec data File { name: Text, farm: FarmKey?, text: Text, points: Size }
+
+// A form with no farm id is a farm by itself.
+pub type FarmKey = id(Text) | file(Text)
+type Farm { heading: Text, forms: List<Text> = [], points: Int = 0 }
+
+spec fn texts_under(farm: FarmKey?, files: [File]) -> List<Text> {
+  files.filter(file => file.farm == farm).map(file => file.text)
+}
+
+pub fn Report.new() -> Report {
+  claim result.files.is_empty()
+
+  Report { farms: Map(), set_aside: [], files: proof_only([]) }
+}
+
+pub fn Report.add_checked(edit self, census: Questionnaire, file_name: Str, form: CheckedForm) {
+  claim @files
+    == old @files + [
+      File {
+        name: file_name,
+        farm: farm_of(census, file_name, form).0,
+        text: sheet.write(census, file_name, form),
+        points: form.findings.size,
+      },
+    ]
+
+  (key, heading) = farm_of(census, file_name, form)
+  text = sheet.write(census, file_name, form)
+  @files =
+    proof_only(@files + [File { name: file_name, farm: key, text, points: form.findings.size }])
   edit farm = @farms.get_or_insert(key, Farm { heading })
-  farm.forms.push(sheet.write(census, file_name, form))
+  farm.forms.push(text)
   farm.points += form.findings.size
 }
 
-pub fn Report.add_set_aside(edit self, file_name: Str, refusal: Refusal) {
-  @set_aside.push("{shown(file_name)}: {shown(reason(refusal))}")
+// Returns the key and the heading of the farm that a form belongs to.
+fn farm_of(census: Questionnaire, file_name: Str, form: CheckedForm) -> (FarmKey, Text) {
+  match form.farm_id(census) {
+    some(id) => (FarmKey.id(unicode.name_key(id)), "Farm {shown(id)}")
+    none => (FarmKey.file(file_name), "Farm with no id")
+  }
 }
 
-pub fn Report.set_aside_count(self) -> Size { @set_aside.size }
+pub fn Report.add_set_aside(edit self, file_name: Str, refusal: Refusal) {
+  claim @files
+    == old @files
+      + [File { name: file_name, farm: none, text: set_aside_line(file_name, refusal), points: 0 }]
+
+  text = set_aside_line(file_name, refusal)
+  @files = proof_only(@files + [File { name: file_name, farm: none, text, points: 0 }])
+  @set_aside.push(text)
+}
+
+fn set_aside_line(file_name: Str, refusal: Refusal) -> Text {
+  claim result.starts_with("  {shown(file_name)}: ")
+
+  "  {shown(file_name)}: {shown(reason(refusal))}\n"
+}
+
+pub fn Report.set_aside_count(self) -> Size {
+  claim result == @files.count(file => file.farm is none)
+
+  @set_aside.size
+}
 
 // The farms that need a call come first.
 pub fn Report.text(self, title: Str) -> Text {
@@ -51,9 +113,8 @@ fn Report.cover(self, title: Str) -> Text {
   text.add("{@farms.size.with_noun("farm")}: {calls.with_commas()} to call.\n")
 
   if not @set_aside.is_empty() { text.add("\nSET ASIDE, AND NOT CHECKED\n") }
-  for line in @set_aside { text.add("  {line}\n") }
 
-  text
+  text + @set_aside.join("")
 }
 
 fn Farm.needs_call(self) -> Bool { @points > 0 }
