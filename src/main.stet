@@ -86,6 +86,23 @@ fn check_folder(census: Questionnaire, folder: io.Folder, names: [Text], caps: C
 }
 
 fn run(options: Options) {
+  // Unless it stops early or loses its output, it prints the report on the whole folder, and
+  // nothing else. It only succeeds if no file was set aside.
+  claim if succeeds or fails Failure { exit_code: exit_some_set_aside, .. } {
+    last read_rules returned census
+      and last io.Folder.list_names returned names
+      and last check_folder(rules, _, files, caps) returned report
+      and rules == census
+      and files == names
+      and caps == Caps {
+        form_bytes: options.max_form_bytes,
+        parts: options.max_parts,
+        part_bytes: options.max_part_bytes,
+      }
+      and io.printed() == report.text(census.title).bytes
+      and succeeds == every file in report.files { file.farm is not none }
+  }
+
   census = read_rules(options.rules)
   folder = io.Folder.open_to_read(options.forms.path()) catch e {
     fail Failure { message: e.unquoted() }

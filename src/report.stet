@@ -1,6 +1,7 @@
 // Gathers the sheets by farm, under a cover that accounts for every file.
 import unicode
 import ./forms { CheckedForm }
+import ./pieces
 import ./questionnaire { Questionnaire }
 import ./sheet { shown }
 import ./submission { Refusal }
@@ -94,39 +95,124 @@ pub fn Report.set_aside_count(self) -> Size {
 
 // The farms that need a call come first.
 pub fn Report.text(self, title: Str) -> Text {
-  var text = @cover(title)
-  for needs_call in [true, false] {
-    for _, farm in @farms {
-      if farm.needs_call() == needs_call { text.add(farm.text()) }
+  claim result == @cover(title) + @sheets(needs_call: true) + @sheets(needs_call: false)
+
+  // No file's sheet or line is left out.
+  claim every file in @files { result.contains(file.text) }
+
+  cover = @cover(title)
+  to_call = @sheets(needs_call: true)
+  others = @sheets(needs_call: false)
+  proof pieces.joined_has_both(cover, to_call)
+  proof pieces.joined_has_both(cover.bytes + to_call.bytes, others)
+  cover + to_call + others
+}
+
+// One of the farm's forms has a finding.
+spec fn has_a_point(files: [File], farm: FarmKey) -> Bool {
+  any file in files { file.farm == farm and file.points > 0 }
+}
+
+// Returns the sheets of the farms that need a call, or of those that don't.
+fn Report.sheets(self, needs_call: Bool) -> Text {
+  claim result
+    == @farms.keys()
+      .filter(key => has_a_point(@files, key) == needs_call)
+      .map(key => @farms[key].text())
+      .join("")
+  claim every file in @files {
+    if file.farm is some(key) and has_a_point(@files, key) == needs_call {
+      result.contains(file.text)
     }
   }
 
-  text
+  texts = @farms_where(needs_call).map(key => @farms[key].text())
+  proof pieces.join_has_each(texts, "")
+  prove every file in @files {
+    if file.farm is some(key) and has_a_point(@files, key) == needs_call {
+      texts.join("").contains(file.text)
+    }
+  } by {
+    if file.farm is some(key) {
+      prove @farms[key].forms.has(file.text)
+      prove texts.has(@farms[key].text())
+      pieces.piece_of_a_piece(texts.join(""), @farms[key].text(), file.text)
+    }
+  }
+
+  texts.join("")
+}
+
+fn Report.farms_where(self, needs_call: Bool) -> List<FarmKey> {
+  // A farm is called exactly if one of its forms has a finding.
+  claim result == @farms.keys().filter(key => has_a_point(@files, key) == needs_call)
+
+  prove every key, farm in @farms { farm.needs_call() == has_a_point(@files, key) }
+  @farms.keys().filter(key => @farms[key].needs_call() == needs_call)
 }
 
 fn Report.cover(self, title: Str) -> Text {
-  checked = @farms.map((_, farm) => farm.forms.size).sum()
-  files = checked + @set_aside.size
-  var text = "{title}\n{files.with_noun("file")}: {checked.with_commas()} checked, "
-  text.add("{@set_aside.size.with_commas()} set aside.\n")
-  calls = @farms.count((_, farm) => farm.needs_call())
-  text.add("{@farms.size.with_noun("farm")}: {calls.with_commas()} to call.\n")
+  claim result.starts_with(@totals().text(title))
+  claim every file in @files {
+    if file.farm is none { result.contains(file.text) }
+  }
 
-  if not @set_aside.is_empty() { text.add("\nSET ASIDE, AND NOT CHECKED\n") }
+  var top = @totals().text(title)
+  if not @set_aside.is_empty() { top.add("\nSET ASIDE, AND NOT CHECKED\n") }
+  proof pieces.join_has_each(@set_aside, "")
+  proof pieces.joined_has_both(top, @set_aside.join(""))
+  top + @set_aside.join("")
+}
 
-  text + @set_aside.join("")
+type Totals { checked: Int, set_aside: Int, farms: Int, calls: Int }
+
+fn Report.totals(self) -> Totals {
+  claim result.checked == @files.count(file => file.farm is not none)
+  claim result.set_aside == @files.count(file => file.farm is none)
+  claim result.farms == @farms.size
+  claim result.calls == @farms.keys().count(key => has_a_point(@files, key))
+
+  Totals {
+    checked: @farms.map((_, farm) => farm.forms.size).sum(),
+    set_aside: @set_aside_count(),
+    farms: @farms.size,
+    calls: @farms_where(needs_call: true).size,
+  }
+}
+
+fn Totals.text(self, title: Str) -> Text {
+  files = @checked + @set_aside
+  "{title}\n{files.with_noun("file")}: {@checked.with_commas()} checked, "
+    + "{@set_aside.with_commas()} set aside.\n"
+    + "{@farms.with_noun("farm")}: {@calls.with_commas()} to call.\n"
 }
 
 fn Farm.needs_call(self) -> Bool { @points > 0 }
 
 fn Farm.text(self) -> Text {
-  status = if @needs_call() { "{@points.with_noun("point")} to settle" } else { "no call needed" }
-  var text = "\n{"=".repeat(72)}\n{@heading}: {status}\n"
+  claim result.starts_with(@banner())
+  claim every form in @forms { result.contains(form) }
+
+  var top = @banner()
   if @forms.size > 1 {
-    text.add("This farm has {@forms.size} forms. Each was checked by itself.\n\n")
+    top.add("This farm has {@forms.size} forms. Each was checked by itself.\n\n")
   }
 
-  text + @forms.join("\n{"-".repeat(72)}\n")
+  divider = "\n{"-".repeat(72)}\n"
+  proof pieces.join_has_each(@forms, divider)
+  proof pieces.joined_has_both(top, @forms.join(divider))
+  top + @forms.join(divider)
+}
+
+fn Farm.banner(self) -> Text {
+  // A clerk is only told that no call is needed if the farm has no points.
+  claim result.ends_with(": no call needed\n") == (@points <= 0)
+  claim if @points > 0 {
+    result.ends_with(": {@points.with_noun("point")} to settle\n")
+  }
+
+  status = if @needs_call() { "{@points.with_noun("point")} to settle" } else { "no call needed" }
+  "\n{"=".repeat(72)}\n{@heading}: {status}\n"
 }
 
 fn reason(refusal: Refusal) -> Text {
