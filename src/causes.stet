@@ -16,6 +16,7 @@ pub spec fn are_sound(known: [Causes], steps: [Step]) -> Bool {
 
 // Returns, for each question, the earlier answers that put it on the route or ruled it out.
 pub fn of_questions(questions: [Question], steps: [Step]) -> List<Causes> {
+  proved require questionnaire.only_look_back(questions)
   require steps.size == questions.size
   claim result.size == questions.size and are_sound(result, steps)
   claim are_exact(result, questions, steps)
@@ -34,6 +35,7 @@ pub fn of_questions(questions: [Question], steps: [Step]) -> List<Causes> {
 }
 
 fn of_question(question: Question, steps: [Step], known: [Causes]) -> Causes {
+  proved require known.size == steps.size, questionnaire.are_before(question.gates, steps.size)
   proved require are_sound(known, steps)
   claim every cause in result { route.is_relied_on(steps, cause) }
   claim every cause: Size {
@@ -63,6 +65,7 @@ fn of_question(question: Question, steps: [Step], known: [Causes]) -> Causes {
 // Returns the answers that make a condition apply, or that rule it out. `known` has the causes of
 // the questions that it names.
 pub fn of_condition(condition: Condition, steps: [Step], known: [Causes]) -> Causes {
+  proved require known.size == steps.size, condition.is_before(steps.size)
   proved require are_sound(known, steps)
   proved require route.is_true(condition, steps) or route.is_false(condition, steps)
   claim every cause in result { route.is_relied_on(steps, cause) }
@@ -94,6 +97,7 @@ fn of_alternative(
   steps: [Step],
   known: [Causes],
 ) -> List<Size> {
+  proved require known.size == steps.size, alternative.is_before(steps.size)
   proved require are_sound(known, steps)
   proved require verdict is :applies | :ruled_out
   proved require if verdict == :applies {
@@ -124,6 +128,7 @@ fn of_alternative(
 // A farmer isn't asked about a question that was ruled out, but about the answers that ruled it
 // out.
 fn of_test(test: Test, steps: [Step], known: [Causes]) -> List<Size> {
+  proved require known.size == steps.size, test.is_before(steps.size)
   proved require are_sound(known, steps)
   proved require route.test_is_true(test, steps) or route.test_is_false(test, steps)
   claim every cause in result { route.is_relied_on(steps, cause) }

@@ -13,9 +13,18 @@ pub type Problem =
 
 pub data Finding { problem: Problem, causes: Causes }
 
+// The questions and the conflict rule that it names are in the census.
+pub spec fn Finding.fits(self, census: Questionnaire) -> Bool {
+  (every cause in @causes { cause < census.questions.size }) and match @problem {
+    :missing(at) | :unclear(at, _) | :contradiction(at) => at < census.questions.size
+    :conflict(at) => at < census.conflicts.size
+  }
+}
+
 // Lists the problems with single questions in the form's order, and then the conflict rules'.
 // `sent` has the values that were written for each question.
 pub fn find(census: Questionnaire, sent: [List<Text>], steps: [Step]) -> List<Finding> {
+  proved require census.is_well_formed()
   require sent.size == census.questions.size, steps.size == census.questions.size
 
   claim are_the_problems(census, sent, steps, result)

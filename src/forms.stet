@@ -18,6 +18,7 @@ pub data CheckedForm {
 
 pub fn check(census: Questionnaire, saved: [u8], caps: Caps) -> CheckedForm {
   proved require census.is_well_formed()
+  claim if succeeds { result.fits(census) }
 
   // The answers are those in this form's parts, which were opened under these caps.
   claim if succeeds {
@@ -129,8 +130,17 @@ pub spec fn CheckedForm.is_judged_by(self, census: Questionnaire) -> Bool {
     and every finding in @findings { findings.is_explained(census, @steps, finding) }
 }
 
+// It has an item for each question, and its findings only name what's in the census.
+pub spec fn CheckedForm.fits(self, census: Questionnaire) -> Bool {
+  @sent.size == census.questions.size
+    and @steps.size == census.questions.size
+    and every finding in @findings { finding.fits(census) }
+}
+
 // Returns the farm's id as it was written, or none if the form doesn't give one.
 pub fn CheckedForm.farm_id(self, census: Questionnaire) -> Text? {
+  proved require @fits(census)
+
   at = try census.questions.find_where(question => question.is_farm_id)
   if not @steps[at].answer.is_clear() { return none }
 

@@ -1,6 +1,8 @@
 // census-check RULES FORMS
 //
 // Checks each saved form in a folder against a census's rules, and prints the callback sheets.
+must only panic explicitly
+
 import cli
 import io
 import system

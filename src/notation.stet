@@ -251,6 +251,8 @@ fn Parser.read_number_reference(edit self) -> Size {
 
 // A question isn't in the census until its gates are read, so no route can depend on itself.
 fn Parser.read_reference(edit self) -> Size {
+  claim if succeeds { result < old @census.questions.size }
+
   start = @next_offset()
   name = @read_word("a question's name")
   @census.find(name) else fail @input.error_at(start, "no earlier question is named `{name}`")
@@ -270,6 +272,8 @@ fn Parser.read_quoted(edit self) -> Text {
 }
 
 fn Parser.read_word(edit self, expected: Str) -> Text {
+  claim if succeeds { result.size > 0 }
+
   word: Text = @input.eat_word(word_bytes)
   if word.is_empty() { fail @input.error("expected {expected}") }
   word

@@ -69,8 +69,12 @@ pub fn Test.questions(self) -> List<Size> {
 // No two questions share a field, and no condition names a question that hasn't been reached yet.
 pub spec fn Questionnaire.is_well_formed(self) -> Bool {
   @questions.all_distinct(question => question.name)
-    and (every at in 0..@questions.size { are_before(@questions[at].gates, at) })
+    and only_look_back(@questions)
     and every conflict in @conflicts { conflict.condition.is_before(@questions.size) }
+}
+
+pub spec fn only_look_back(questions: [Question]) -> Bool {
+  every at in 0..questions.size { are_before(questions[at].gates, at) }
 }
 
 // They only name questions before the one at `end`.
@@ -79,9 +83,11 @@ pub spec fn are_before(gates: [Gate], end: Int) -> Bool {
 }
 
 pub spec fn Condition.is_before(self, end: Int) -> Bool {
-  every alternative in @alternatives {
-    every test in alternative.tests { test.is_before(end) }
-  }
+  every alternative in @alternatives { alternative.is_before(end) }
+}
+
+pub spec fn Alternative.is_before(self, end: Int) -> Bool {
+  every test in @tests { test.is_before(end) }
 }
 
 pub spec fn Test.is_before(self, end: Int) -> Bool {

@@ -8,6 +8,7 @@ import ./submission { Refusal }
 
 pub type Report {
   farms: Map<FarmKey, Farm>,
+  checked: Size = 0,
   set_aside: List<Text>,
   pub readonly files: ProofOnly<List<File>>,  // all that have been added, in order
 }
@@ -19,7 +20,7 @@ pub type Report {
   claim every file in @files {
     if file.farm is some(key) { @farms.has(key) }
   }
-  claim @farms.values().sum(farm => farm.forms.size) + @set_aside.size == @files.size
+  claim @checked == @files.count(file => file.farm is not none)
 
   // A farm's points are those of its forms.
   claim every key, farm in @farms {
@@ -31,7 +32,7 @@ pub spec data File { name: Text, farm: FarmKey?, text: Text, points: Size }
 
 // A form with no farm id is a farm by itself.
 pub type FarmKey = id(Text) | file(Text)
-type Farm { heading: Text, forms: List<Text> = [], points: Int = 0 }
+type Farm { heading: Text, forms: List<Text> = [], points: Size = 0 }
 
 spec fn texts_under(farm: FarmKey?, files: [File]) -> List<Text> {
   files.filter(file => file.farm == farm).map(file => file.text)
@@ -44,6 +45,7 @@ pub fn Report.new() -> Report {
 }
 
 pub fn Report.add_checked(edit self, census: Questionnaire, file_name: Str, form: CheckedForm) {
+  proved require form.fits(census)
   claim @files
     == old @files + [
       File {
@@ -58,13 +60,16 @@ pub fn Report.add_checked(edit self, census: Questionnaire, file_name: Str, form
   text = sheet.write(census, file_name, form)
   @files =
     proof_only(@files + [File { name: file_name, farm: key, text, points: form.findings.size }])
+  @checked += 1
   edit farm = @farms.get_or_insert(key, Farm { heading })
   farm.forms.push(text)
-  farm.points += form.findings.size
+  farm.points = Size.of(farm.points + form.findings.size) else panic("every point takes up memory")
 }
 
 // Returns the key and the heading of the farm that a form belongs to.
 fn farm_of(census: Questionnaire, file_name: Str, form: CheckedForm) -> (FarmKey, Text) {
+  proved require form.fits(census)
+
   match form.farm_id(census) {
     some(id) => (FarmKey.id(unicode.name_key(id)), "Farm {shown(id)}")
     none => (FarmKey.file(file_name), "Farm with no id")
@@ -164,7 +169,7 @@ fn Report.cover(self, title: Str) -> Text {
   top + @set_aside.join("")
 }
 
-type Totals { checked: Int, set_aside: Int, farms: Int, calls: Int }
+type Totals { checked: Size, set_aside: Size, farms: Size, calls: Size }
 
 fn Report.totals(self) -> Totals {
   claim result.checked == @files.count(file => file.farm is not none)
@@ -173,7 +178,7 @@ fn Report.totals(self) -> Totals {
   claim result.calls == @farms.keys().count(key => has_a_point(@files, key))
 
   Totals {
-    checked: @farms.map((_, farm) => farm.forms.size).sum(),
+    checked: @checked,
     set_aside: @set_aside_count(),
     farms: @farms.size,
     calls: @farms_where(needs_call: true).size,

@@ -16,6 +16,7 @@ pub type Verdict = ruled_out | skipped | unknown | applies
 pub data Step { verdict: Verdict, answer: Answer }
 
 pub fn walk(questions: [Question], given: [Answer]) -> List<Step> {
+  proved require questionnaire.only_look_back(questions)
   require given.size == questions.size
   claim follows_the_rules(questions, result)
   claim every at in 0..result.size { result[at].answer == given[at] }
@@ -29,6 +30,7 @@ pub fn walk(questions: [Question], given: [Answer]) -> List<Step> {
 }
 
 pub fn question_verdict(question: Question, route: [Step]) -> Verdict {
+  proved require questionnaire.are_before(question.gates, route.size)
   claim (result == :applies) == is_asked(question, route)
   claim (result == :ruled_out) == is_ruled_out(question, route)
 
@@ -36,6 +38,7 @@ pub fn question_verdict(question: Question, route: [Step]) -> Verdict {
 }
 
 pub fn gate_verdict(gate: Gate, route: [Step]) -> Verdict {
+  proved require gate.condition.is_before(route.size)
   claim (result == :applies) == is_true(gate.condition, route)
   claim (result == :ruled_out) == (gate.kind == :only_if and is_false(gate.condition, route))
 
@@ -44,6 +47,7 @@ pub fn gate_verdict(gate: Gate, route: [Step]) -> Verdict {
 }
 
 pub fn condition_verdict(condition: Condition, route: [Step]) -> Verdict {
+  proved require condition.is_before(route.size)
   claim (result == :applies) == is_true(condition, route)
   claim (result == :ruled_out) == is_false(condition, route)
 
@@ -51,6 +55,7 @@ pub fn condition_verdict(condition: Condition, route: [Step]) -> Verdict {
 }
 
 pub fn alternative_verdict(alternative: Alternative, route: [Step]) -> Verdict {
+  proved require alternative.is_before(route.size)
   claim (result == :applies) == every test in alternative.tests { test_is_true(test, route) }
   claim (result == :ruled_out) == any test in alternative.tests { test_is_false(test, route) }
 
@@ -58,6 +63,7 @@ pub fn alternative_verdict(alternative: Alternative, route: [Step]) -> Verdict {
 }
 
 pub fn test_verdict(test: Test, route: [Step]) -> Verdict {
+  proved require test.is_before(route.size)
   claim (result == :applies) == test_is_true(test, route)
   claim (result == :ruled_out) == test_is_false(test, route)
 
@@ -92,6 +98,8 @@ fn choice_verdict(choice: ChoiceTest, step: Step) -> Verdict {
 }
 
 fn comparison_verdict(comparison: Comparison, route: [Step]) -> Verdict {
+  proved require comparison.left.is_before(route.size), comparison.right.is_before(route.size)
+
   Comparison { left, operator, right } = comparison
   if has_standing(left, route, :skipped) or has_standing(right, route, :skipped) { return :skipped }
   if has_standing(left, route, :unknown) or has_standing(right, route, :unknown) { return :unknown }
@@ -103,15 +111,20 @@ fn comparison_verdict(comparison: Comparison, route: [Step]) -> Verdict {
 }
 
 fn has_standing(sum: Sum, route: [Step], standing: Verdict) -> Bool {
+  proved require sum.is_before(route.size)
+
   sum.questions.any(question => route[question].standing() == standing)
 }
 
 fn is_all_ruled_out(sum: Sum, route: [Step]) -> Bool {
+  proved require sum.is_before(route.size)
+
   not sum.questions.is_empty() and not has_standing(sum, route, :applies)
 }
 
 // The total is in an Amount's smallest units, and is wide enough for any number of them.
 fn total(sum: Sum, route: [Step]) -> i128 {
+  proved require sum.is_before(route.size)
   claim result == value_of(sum, route)
 
   sum.constants.sum(constant => i128(constant.units))

@@ -19,6 +19,8 @@ pub fn shown(text: Str) -> Text {
 }
 
 pub fn write(census: Questionnaire, file_name: Str, form: CheckedForm) -> Text {
+  proved require form.fits(census)
+
   // A sheet has one point for each finding, and no others.
   claim result == heading(census, file_name, form) + points(census, form) + notes(form)
   claim has_every_point(result, census, form)
@@ -38,6 +40,8 @@ pub spec fn has_every_point(text: [u8], census: Questionnaire, form: CheckedForm
 }
 
 fn heading(census: Questionnaire, file_name: Str, form: CheckedForm) -> Text {
+  proved require form.fits(census)
+
   var text = "Form: {shown(file_name)}\n"
   for at, question in census.questions {
     if question.is_contact {
@@ -49,6 +53,7 @@ fn heading(census: Questionnaire, file_name: Str, form: CheckedForm) -> Text {
 }
 
 fn points(census: Questionnaire, form: CheckedForm) -> Text {
+  proved require form.fits(census)
   claim result == form.findings.map(finding => point(census, form, finding)).join("")
   claim has_every_point(result, census, form)
 
@@ -58,6 +63,8 @@ fn points(census: Questionnaire, form: CheckedForm) -> Text {
 }
 
 fn point(census: Questionnaire, form: CheckedForm, finding: Finding) -> Text {
+  proved require form.fits(census), finding.fits(census)
+
   // It quotes the question that it's about, and each answer that made that a problem.
   claim if findings.question_of(finding.problem) is some(at) {
     result.contains(quote(census, form, at))
@@ -74,6 +81,7 @@ fn point(census: Questionnaire, form: CheckedForm, finding: Finding) -> Text {
 }
 
 fn problem_text(census: Questionnaire, form: CheckedForm, finding: Finding) -> Text {
+  proved require form.fits(census), finding.fits(census)
   claim if findings.question_of(finding.problem) is some(at) {
     result.contains(quote(census, form, at))
   }
@@ -98,6 +106,8 @@ fn problem_text(census: Questionnaire, form: CheckedForm, finding: Finding) -> T
 }
 
 fn quote(census: Questionnaire, form: CheckedForm, at: Size) -> Text {
+  proved require form.fits(census), at < census.questions.size
+
   // It has this question's wording, and what was written for it.
   claim result.contains(census.questions[at].prompt)
   claim if written(form.sent[at]) is some(words) { result.contains(words) }
