@@ -1,5 +1,5 @@
 // These tests call the real Go code.
-import ./helpers { form_of }
+import ./helpers { form_of, form_with }
 
 const roomy = Caps { form_bytes: 10_000, parts: 10, part_bytes: 100 }
 const whole: Text = form_of("acres=12 wet= pump=diesel")
@@ -76,4 +76,56 @@ test "any bytes are read or refused" (before: List<u8>, inside: List<u8>, positi
   at = Int(position) % whole.size
   _ = is_refused(concat([before, whole[..at], inside, whole[at..]]))
   _ = is_refused(concat([whole[..at], inside, whole[at..]]))
+}
+
+// Bits of an answer that come close to looking like the end of its part.
+table Piece     | bytes: [u8] {
+  word          | "12"
+  line_end      | "\r\n"
+  line_feed     | "\n"
+  return_alone  | "\r"
+  space         | " "
+  dashes        | "--"
+  near_boundary | "--Xy"
+  long_boundary | "--XyZ1"
+  header        | "Content-Type: text/plain"
+  escape        | "=41"
+}
+
+type Pieces = List<Piece> where it.size <= 8
+type Values = List<Pieces> where it.size <= 5
+
+test "each part of a whole form comes back byte for byte" (values: Values) {
+  // The padding takes the parts across the end of Go's first buffer.
+  padding = "x".repeat(each(0, 3950))
+  contents = [concat([padding])] + values.map(pieces => concat(pieces.map(piece => piece.bytes)))
+  var pairs = List<Text>()
+  for at, content in contents { pairs.push("q{at}={content.utf8_lossy()}") }
+
+  parts = open(form_with(pairs), Caps { ..roomy, part_bytes: 4000 })
+  expect parts.map(part => "{part.name.utf8_lossy()}={part.content.utf8_lossy()}") == pairs
+}
+
+test "a part that's over the cap is refused, and is never cut to fit" {
+  cap = each(1, 4095, 4096, 4097)
+  for size in [cap - 1, cap, cap + 1, cap + 2, 2 * cap] {
+    saved = form_with(["a=1", "b={"9".repeat(size)}", "c=1"])
+    caps = Caps { ..roomy, part_bytes: cap }
+    if size <= cap {
+      expect open(saved, caps).map(part => part.content.size) == [1, size, 1]
+    } else {
+      expect open(saved, caps) fails Refusal.part_too_large(_)
+    }
+  }
+}
+
+test "a form that has lost or repeated a boundary or a header is refused" {
+  lines = whole.lines()
+  for at, line in lines {
+    lost = lines[..at] + lines[at + 1..]
+    repeated = lines[..=at] + lines[at..]
+    if line.starts_with("--") or line.starts_with("Content-") {
+      expect is_refused(lost.join("\r\n")) and is_refused(repeated.join("\r\n"))
+    }
+  }
 }
