@@ -63,6 +63,34 @@ test "bad files are listed, and the rest are still checked" with scenarios {
   })
 }
 
+test "a failing disk never hides a file, or has part of one checked" with scenarios {
+  with_tool(() => {
+    write_file("forms/other", form_of("id=B wet=no"))
+    run = simulate(only: [:error], () => run_command("rules forms"))
+    if run.exit_code == 2 {
+      expect run.stdout == ""
+      return
+    }
+
+    // The simulation fails writes to standard output too.
+    if run.stderr.contains("the output is incomplete") {
+      expect run.exit_code == 3
+      return
+    }
+
+    sheet_of_other = "{"=".repeat(72)}\nFarm B: no call needed\nForm: other\n"
+    var set_aside = 0
+    for (name, sheet) in [("good", sheet_of_good_form[..]), ("other", sheet_of_other[..])] {
+      is_set_aside = run.stdout.contains("\n  {name}: it can't be read: ")
+      expect run.stdout.contains(sheet) != is_set_aside
+      if is_set_aside { set_aside += 1 }
+    }
+
+    expect run.stdout.lines()[1] == "2 files: {2 - set_aside} checked, {set_aside} set aside."
+    expect run.exit_code == if set_aside == 0 { 0 } else { 1 }
+  })
+}
+
 test "each cap can be set" with scenarios {
   with_tool(() => {
     expect run_command("rules forms --max-form-bytes 99").stdout

@@ -1,4 +1,4 @@
-import ./helpers { form_of }
+import ./helpers { form_of, form_with }
 import ./notation
 import ./submission { Caps }
 
@@ -52,4 +52,62 @@ test "the cover accounts for every file" {
       big file: oversized: it has more than 2,000 bytes
 
     """
+}
+
+// Ways to write a farm's id. `farm` is empty if it names none.
+table Id    | written: Str | farm: Str {
+  upper     | "É1"         | "first"
+  lower     | " é1 "       | "first"
+  two_chars | "E\u{301}1"  | "first"
+  no_accent | "E1"         | "second"
+  longer    | "E10"        | "third"
+  file_name | "1"          | "fourth"
+  blank     | ""           | ""
+  dash      | "-"          | ""
+}
+
+data Sent { id: Id, is_blank: Bool }
+type Folder = List<Sent> where it.size <= 8
+
+test "forms are gathered as a clerk would gather them by hand" (folder: Folder) {
+  census = notation.parse(`census "" question id "" text optional farm id question acres "" number`)
+  caps = Caps { form_bytes: 10_000, parts: 20, part_bytes: 100 }
+  var report = Report.new(), piles = List<List<Size>>()
+  for at, sent in folder {
+    saved = form_with(["id={sent.id.written}", if sent.is_blank { "acres=" } else { "acres=0" }])
+    report.add_checked(census, "{at}", forms.check(census, saved, caps))
+
+    same_farm = piles.find_where(pile => folder[pile[0]].id.farm == sent.id.farm)
+    if sent.id.farm != "" and same_farm is some(pile) {
+      piles[pile].push(at)
+    } else {
+      piles.push([at])
+    }
+  }
+
+  var to_call = List<Text>(), others = List<Text>()
+  for pile in piles {
+    id = folder[pile[0]].id
+    name = if id.farm == "" { "with no id" } else { id.written.trim() }
+    points = pile.count(at => folder[at].is_blank)
+    files = pile.map(at => "Form: {at}")
+    if points == 0 {
+      others += ["Farm {name}: no call needed"] + files
+    } else {
+      to_call += ["Farm {name}: {points.with_noun("point")} to settle"] + files
+    }
+  }
+
+  expect outline(report) == to_call + others
+  calls = to_call.count(line => line.starts_with("Farm "))
+  expect report.text("").lines()[2] == "{piles.size.with_noun("farm")}: {calls} to call."
+}
+
+test reason {
+  :not_a_form          => "it isn't a saved form"
+  :no_known_field      => "it has none of this census's questions"
+  :unnamed_part        => "damaged: a part has no field name"
+  :unknown_encoding    => "a part is in a transfer encoding that can't be read"
+  :not_utf8("pump")    => "damaged: the answer to pump isn't UTF-8"
+  :malformed("a typo") => "damaged: a typo"
 }

@@ -83,3 +83,24 @@ test "a farmer's text can't add lines to a sheet, or flood it" {
   expect shown("a\r\n[ ] b\u{1b}[2J\r") == "a [ ] b\u{fffd}[2J\u{fffd}"
   expect shown("é".repeat(500)) == "é".repeat(159) + "…"
 }
+
+test "an unclear answer says what's wrong with it, and what was expected" {
+  (kind, value, flaw, wanted) = each(
+    ("whole number", "1.5", "the answer isn't a whole number", "a whole number from 0 up"),
+    ("number from 2 to 9", "1", "the number is too low", "a number from 2 to 9"),
+    ("number from 2 to 9", "10", "the number is too high", "a number from 2 to 9"),
+    ("any of rice, oats", "kale", "the answer isn't one of the options", "any of rice, oats"),
+  )
+  census = notation.parse(`census "" question it "It?" ` + kind)
+  caps = Caps { form_bytes: 10_000, parts: 20, part_bytes: 100 }
+  expect write(census, "a.form", forms.check(census, form_of("it={value}"), caps)) == """
+    Form: a.form
+
+    [ ] UNCLEAR: {flaw}.
+          Q1 It?
+            Answered: "{value}"
+            Expected: {wanted}
+        Asked of every farm.
+
+    """
+}
