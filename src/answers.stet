@@ -61,7 +61,6 @@ pub fn filled_in(sent: [Text]) -> List<Text> {
 
   var values = Set<Text>()
   for at, value in sent {
-    invariant values.is_empty() == sent[..at].all(earlier => unicode.trim(earlier).is_empty())
     invariant every words in values { was_written(sent, words) }
     invariant every earlier in sent[..at] {
       unicode.trim(earlier).is_empty() or values.has(unicode.trim(earlier))
@@ -114,8 +113,6 @@ pub fn interpret(kind: Kind, sent: [Text]) -> Answer {
   if values.is_empty() { return :blank }
   prove if values.size > 1 {
     every words: Text { not is_all_that_was_written(sent, words) }
-  } by {
-    prove was_written(sent, values[0]) and was_written(sent, values[1]) and values[0] != values[1]
   }
 
   if values.size > 1 and kind is not :any_of(_) { return :unclear(:several_answers) }

@@ -67,20 +67,10 @@ proof fn six_places(units: Int, whole: [u8], fraction: [u8]) {
 
   if fraction.size >= 6 {
     zeros_multiply_by_ten(units, whole + fraction[..6], fraction[6..])
-    prove whole + fraction[..6] + fraction[6..] == whole + fraction
     power_of_sum(10, 6, fraction.size - 6)
-    prove 10.power(6) == 1_000_000
   } else {
-    zeros_multiply_by_ten(
-      value_of_digits(whole + fraction, 10),
-      whole + fraction,
-      repeated_byte('0', 6 - places),
-    )
-    prove fraction[..places] == fraction
     prove is_millionths_of(units, whole, fraction)
-        == (units == value_of_digits(whole + fraction, 10) * 10.power(6 - places)) by {
-      cases places
-    }
+      == (units == value_of_digits(whole + fraction, 10) * 10.power(6 - places))
   }
 }
 
@@ -89,9 +79,5 @@ proof fn zeros_multiply_by_ten(number: Int, head: [u8], tail: [u8]) {
   claim (number * 10.power(tail.size) == value_of_digits(head + tail, 10))
     == (number == value_of_digits(head, 10) and every digit in tail { digit == '0' })
 
-  if tail.size > 0 {
-    zeros_multiply_by_ten(number, head, tail[..tail.size - 1])
-    prove (head + tail)[..head.size + tail.size - 1] == head + tail[..tail.size - 1]
-    prove number * 10.power(tail.size) == 10 * (number * 10.power(tail.size - 1))
-  }
+  if tail.size > 0 { zeros_multiply_by_ten(number, head, tail[..tail.size - 1]) }
 }

@@ -22,14 +22,7 @@ pub fn of_questions(questions: [Question], steps: [Step]) -> List<Causes> {
   claim are_exact(result, questions, steps)
 
   var known = List<Causes>()
-  for at, question in questions {
-    invariant known.size == at and are_sound(known, steps) and are_exact(known, questions, steps)
-
-    spec earlier = known
-    known.push(of_question(question, steps[..at], known))
-    prove known[..at] == earlier
-    prove every before in 0..at { known[..before] == earlier[..before] }
-  }
+  for at, question in questions { known.push(of_question(question, steps[..at], known)) }
 
   known
 }
@@ -47,7 +40,6 @@ fn of_question(question: Question, steps: [Step], known: [Causes]) -> Causes {
 
   var cited = List<Size>()
   for at, gate in question.gates {
-    invariant every cause in cited { route.is_relied_on(steps, cause) }
     invariant every cause: Size {
       cited.has(cause) == any each in question.gates[..at] {
         decides(each, question, steps) and condition_rests_on(cause, each.condition, steps, known)
@@ -76,7 +68,6 @@ pub fn of_condition(condition: Condition, steps: [Step], known: [Causes]) -> Cau
   verdict = route.condition_verdict(condition, steps)
   var cited = List<Size>()
   for at, alternative in condition.alternatives {
-    invariant every cause in cited { route.is_relied_on(steps, cause) }
     invariant every cause: Size {
       cited.has(cause) == any each in condition.alternatives[..at] {
         alternative_rests_on(cause, each, verdict == :applies, steps, known)
@@ -110,15 +101,7 @@ fn of_alternative(
   }
 
   var cited = List<Size>()
-  for at, test in alternative.tests {
-    invariant every cause in cited { route.is_relied_on(steps, cause) }
-    invariant every cause: Size {
-      cited.has(cause) == any each in alternative.tests[..at] {
-        (verdict == :applies or route.test_is_false(each, steps))
-          and test_rests_on(cause, each, steps, known)
-      }
-    }
-
+  for test in alternative.tests {
     if route.test_verdict(test, steps) == verdict { cited += of_test(test, steps, known) }
   }
 

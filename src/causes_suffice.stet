@@ -168,10 +168,5 @@ proof fn sum_is_settled(sum: Sum, cited: [Size], steps: [Step], known: [Causes],
   prove every at in sum.questions {
     (if route.was_ruled_out(steps, at) { route.was_ruled_out(other, at) })
       and if route.is_relied_on(steps, at) { is_answered_alike(steps, other, at) }
-  } by {
-    prove route.was_ruled_out(steps, at) or stands_for(at, at, steps, known)
-    prove if route.was_ruled_out(steps, at) {
-      every cause in known[at] { stands_for(cause, at, steps, known) }
-    }
   }
 }

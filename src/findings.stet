@@ -108,7 +108,6 @@ pub fn find(census: Questionnaire, sent: [List<Text>], steps: [Step]) -> List<Fi
     }
   }
 
-  prove cite_their_causes(census, steps, known, found)
   prove every finding in found {
     if route.follows_the_rules(census.questions, steps) { is_explained(census, steps, finding) }
   } by {

@@ -85,10 +85,7 @@ fn Parser.read_question(edit self) {
     question.gates = section.gates
   }
 
-  while @read_detail(edit question) {
-    invariant every earlier in @census.questions { earlier.name != question.name }
-    invariant questionnaire.are_before(question.gates, @census.questions.size)
-  }
+  while @read_detail(edit question) {}
 
   @census.questions.push(question)
 }

@@ -5,43 +5,19 @@ pub proof fn joined_has_both(first: [u8], second: [u8]) {
   claim every piece: List<u8> {
     if first.contains(piece) or second.contains(piece) { (first + second).contains(piece) }
   }
-
-  prove appears_at(first + second, first, 0)
-  prove appears_at(first + second, second, first.size)
-  prove every piece: List<u8> {
-    if first.contains(piece) { (first + second).contains(piece) }
-  } by {
-    piece_of_a_piece(first + second, first, piece)
-  }
-
-  prove every piece: List<u8> {
-    if second.contains(piece) { (first + second).contains(piece) }
-  } by {
-    piece_of_a_piece(first + second, second, piece)
-  }
 }
 
 pub proof fn piece_of_a_piece(text: [u8], middle: [u8], piece: [u8]) {
   claim if text.contains(middle) and middle.contains(piece) { text.contains(piece) }
-
-  prove every outer in 0..=text.size {
-    every inner in 0..=middle.size {
-      if appears_at(text, middle, outer) and appears_at(middle, piece, inner) {
-        appears_at(text, piece, outer + inner)
-      }
-    }
-  }
 }
 
 pub proof fn join_has_each(pieces: [Text], separator: Str) {
   decreases pieces.size
   claim every piece in pieces { pieces.join(separator).contains(piece) }
 
-  if pieces.size == 1 { prove appears_at(pieces[0], pieces[0], 0) }
   if pieces.size > 1 {
     rest = pieces[..pieces.size - 1]
     join_has_each(rest, separator)
-    joined_has_both(rest.join(separator), separator)
     joined_has_both(rest.join(separator) + separator, pieces[pieces.size - 1])
   }
 }

@@ -105,12 +105,7 @@ pub fn Report.text(self, title: Str) -> Text {
   // No file's sheet or line is left out.
   claim every file in @files { result.contains(file.text) }
 
-  cover = @cover(title)
-  to_call = @sheets(needs_call: true)
-  others = @sheets(needs_call: false)
-  proof pieces.joined_has_both(cover, to_call)
-  proof pieces.joined_has_both(cover.bytes + to_call.bytes, others)
-  cover + to_call + others
+  @cover(title) + @sheets(needs_call: true) + @sheets(needs_call: false)
 }
 
 // One of the farm's forms has a finding.
@@ -138,9 +133,12 @@ fn Report.sheets(self, needs_call: Bool) -> Text {
       texts.join("").contains(file.text)
     }
   } by {
+    // The file is on its farm's sheet, which is one of these.
     if file.farm is some(key) {
       prove @farms[key].forms.has(file.text)
+      prove @farms[key].text().contains(file.text)
       prove texts.has(@farms[key].text())
+      prove texts.join("").contains(@farms[key].text())
       pieces.piece_of_a_piece(texts.join(""), @farms[key].text(), file.text)
     }
   }
@@ -165,7 +163,6 @@ fn Report.cover(self, title: Str) -> Text {
   var top = @totals().text(title)
   if not @set_aside.is_empty() { top.add("\nSET ASIDE, AND NOT CHECKED\n") }
   proof pieces.join_has_each(@set_aside, "")
-  proof pieces.joined_has_both(top, @set_aside.join(""))
   top + @set_aside.join("")
 }
 
@@ -205,7 +202,6 @@ fn Farm.text(self) -> Text {
 
   divider = "\n{"-".repeat(72)}\n"
   proof pieces.join_has_each(@forms, divider)
-  proof pieces.joined_has_both(top, @forms.join(divider))
   top + @forms.join(divider)
 }
 

@@ -25,12 +25,7 @@ pub fn write(census: Questionnaire, file_name: Str, form: CheckedForm) -> Text {
   claim result == heading(census, file_name, form) + points(census, form) + notes(form)
   claim has_every_point(result, census, form)
 
-  top = heading(census, file_name, form)
-  middle = points(census, form)
-  bottom = notes(form)
-  proof pieces.joined_has_both(top, middle)
-  proof pieces.joined_has_both(top.bytes + middle.bytes, bottom)
-  top + middle + bottom
+  heading(census, file_name, form) + points(census, form) + notes(form)
 }
 
 pub spec fn has_every_point(text: [u8], census: Questionnaire, form: CheckedForm) -> Bool {
@@ -76,7 +71,6 @@ fn point(census: Questionnaire, form: CheckedForm, finding: Finding) -> Text {
   problem = problem_text(census, form, finding)
   quotes = finding.causes.map(cause => quote(census, form, cause))
   proof pieces.join_has_each(quotes, "")
-  proof pieces.joined_has_both(problem, quotes.join(""))
   problem + quotes.join("")
 }
 
@@ -118,7 +112,6 @@ fn quote(census: Questionnaire, form: CheckedForm, at: Size) -> Text {
   words = written(form.sent[at]) else return wording
   answer = "        Answered: \"{words}\"\n"
   prove wording.contains(question.prompt) and answer.contains(words)
-  proof pieces.joined_has_both(wording, answer)
   wording + answer
 }
 
