@@ -139,6 +139,7 @@ fn notes(form: CheckedForm) -> Text {
 // Returns the farmer's own words, or none for a blank.
 fn written(sent: [Text]) -> Text? {
   claim (result is none) == sent.all(value => unicode.trim(value).is_empty())
+  claim if result is some(words) { words == shown(answers.filled_in(sent).join(", ")) }
 
   values = answers.filled_in(sent)
   if values.is_empty() { none } else { shown(values.join(", ")) }

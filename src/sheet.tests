@@ -104,3 +104,9 @@ test "an unclear answer says what's wrong with it, and what was expected" {
 
     """
 }
+
+test "ordinary text is shown as it is, up to 160 columns" {
+  char = Char(u8(each(32..127)))
+  expect shown("{char}".repeat(160)) == "{char}".repeat(160)
+  expect shown("{char}".repeat(161)) == "{char}".repeat(159) + "…"
+}
