@@ -395,3 +395,28 @@ test "the sample census finds the same conflicts in tidy and untidy answers" wit
         .replace(`"well"`, `"borehole"`)
   })
 }
+
+test "a form with a wiped stretch is set aside, and its lost answers get no call" with scenarios {
+  with_tool(() => {
+    // The stretch runs from one answer to a later one, or from one field's name to a later one's.
+    (first, last, filler, reason) = each(
+      ("17", "sel", u8(0), "the answer to id isn't UTF-8 text"),
+      ("et\"", "mp\"", u8(0xff), "a part's header isn't UTF-8"),
+    )
+    var saved = copy form_of("id=A17 wet=yes pump=diesel").bytes
+    start = saved.find_bytes(first) else panic("it's in the form")
+    end = saved.find_bytes(last) else panic("it's in the form")
+    for at in start..end { saved[at] = filler }
+
+    write_file("forms/good", saved)
+    expect run_command("rules forms").stdout == """
+      Test
+      1 file: 0 checked, 1 set aside.
+      0 farms: 0 to call.
+
+      SET ASIDE, AND NOT CHECKED
+        good: damaged: {reason}
+
+      """
+  })
+}
