@@ -129,3 +129,21 @@ test "no way of saying nothing names a farm" {
   form = check(small_census(), form_with(["id={each(nothings)}"]), roomy)
   expect form.farm_id(small_census()) is none
 }
+
+test "a form is refused whichever stretch of it a failing disk wipes" {
+  // Some senders give each part a second header.
+  headers_end = each("\r\n\r\n", "\r\nContent-Type: text/plain\r\n\r\n")
+  whole = form_of("id=F1 crops=oats oats=40").replace("\r\n\r\n", headers_end)
+  census = small_census()
+  expect check(census, whole, roomy).findings == []
+
+  filler: u8 = each(0, 0xff)
+  caps = Caps { ..roomy, part_bytes: whole.size }
+  for start in 0..whole.size {
+    var saved = copy whole.bytes
+    for end in start..whole.size {
+      saved[end] = filler
+      expect check(census, saved, caps) fails _
+    }
+  }
+}
