@@ -44,8 +44,9 @@
 - A field that the rules don't name is noted on the sheet, and is no reason to call. A form with none
   of the census's fields is set aside.
 - A form is set aside if it has text before its first boundary or after its last, is shorter than its
-  Content-Length, has a part with no name or in base64, or has an answer that isn't UTF-8. So is one
-  whose answer has a line that begins "Content-Disposition:", which looks like a lost boundary.
+  Content-Length, or has a part with no name, in base64 or with a header that isn't UTF-8. So is one
+  with an answer that isn't UTF-8, has a zero byte, or has a line that begins "Content-Disposition:",
+  which looks like a lost boundary.
 - Subfolders, links and unreadable files are listed as set aside. No file is moved or changed.
 - Farm ids match in any case. A form has no id if that's blank, unclear (as two different ids are) or
   says nothing, such as "n/a" or "—". It then has a sheet to itself.

@@ -72,12 +72,14 @@ fn sort_parts(census: Questionnaire, parts: [Part]) -> (List<List<Text>>, List<T
   for done, part in parts {
     invariant are_sorted_from(parts[..done], census, sent, unknown_fields)
     invariant every earlier in parts[..done] {
-      if is_known(earlier, census) { is_utf8(earlier.content) }
+      if is_known(earlier, census) { is_text(earlier.content) }
     }
 
     name = part.name.utf8_lossy()
     if census.find(name) is some(at) {
-      sent[at].push(part.content.utf8() else fail Refusal.not_utf8(name))
+      // Nobody types a zero byte. A wiped stretch of them may have swallowed the next parts.
+      if part.content.has(0) { fail Refusal.not_text(name) }
+      sent[at].push(part.content.utf8() else fail Refusal.not_text(name))
     } else {
       unknown_fields.push(name)
     }
@@ -107,9 +109,11 @@ spec fn are_sorted_from(
 
 spec fn are_answers_to(census: Questionnaire, parts: [Part]) -> Bool {
   (any part in parts { is_known(part, census) }) and every part in parts {
-    if is_known(part, census) { is_utf8(part.content) }
+    if is_known(part, census) { is_text(part.content) }
   }
 }
+
+spec fn is_text(content: [u8]) -> Bool { is_utf8(content) and not content.has(0) }
 
 spec fn is_known(part: Part, census: Questionnaire) -> Bool {
   any question in census.questions { is_for(part, question) }

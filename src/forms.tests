@@ -31,7 +31,7 @@ test "a form for some other survey is refused" {
 
 test "an answer has to be UTF-8, but an attachment needn't be" {
   garbled = form_of("id=? crops=rice").bytes.replace("?", [0xff])
-  expect check(small_census(), garbled, roomy) fails Refusal.not_utf8("id")
+  expect check(small_census(), garbled, roomy) fails Refusal.not_text("id")
 
   with_photo = form_of("id=F1 crops=rice photo=?").bytes.replace("?", [0xff])
   expect check(small_census(), with_photo, roomy).findings == []

@@ -227,9 +227,10 @@ fn reason(refusal: Refusal) -> Text {
     :no_known_field => "it has none of this census's questions"
     :cut_short => "damaged: it's cut short"
     :broken_boundaries => "damaged: its boundaries and its parts don't match"
+    :garbled_header => "damaged: a part's header isn't UTF-8"
     :unnamed_part => "damaged: a part has no field name"
     :unknown_encoding => "a part is in a transfer encoding that can't be read"
-    :not_utf8(name) => "damaged: the answer to {name} isn't UTF-8"
+    :not_text(name) => "damaged: the answer to {name} isn't UTF-8 text"
     :malformed(detail) => "damaged: {detail}"
   }
 }

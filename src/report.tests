@@ -108,6 +108,6 @@ test reason {
   :no_known_field      => "it has none of this census's questions"
   :unnamed_part        => "damaged: a part has no field name"
   :unknown_encoding    => "a part is in a transfer encoding that can't be read"
-  :not_utf8("pump")    => "damaged: the answer to pump isn't UTF-8"
+  :not_text("pump")    => "damaged: the answer to pump isn't UTF-8 text"
   :malformed("a typo") => "damaged: a typo"
 }

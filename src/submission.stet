@@ -15,10 +15,11 @@ pub type Refusal =
   | not_a_form
   | cut_short
   | broken_boundaries
+  | garbled_header
   | unnamed_part
   | unknown_encoding
   | no_known_field
-  | not_utf8(Text)   // with the question's name
+  | not_text(Text)   // with the question's name
   | malformed(Text)  // with Go's reason
 
 // Returns the parts of a saved form, which is a multipart body with or without its HTTP headers.
@@ -101,18 +102,24 @@ fn split_within(body: Body, caps: Caps) -> List<Part> {
 // Counts the parts by their lines, since Go can lose some without an error, and their answers would
 // then look blank. It ignores what's before the first boundary and after the last, takes a form
 // that ends among a part's headers for a whole one, and joins two parts if their boundary is
-// garbled.
+// garbled. It also accepts a header that has been overwritten as far as a later part's.
 fn count_parts(body: Body) -> Int {
   opening = concat(["--", body.boundary])
   closing = concat([opening, "--"])
   content = body.content.trim()
   if content.cut('\n').0.trim_end() != opening { fail Refusal.broken_boundaries }
 
-  var openings = 0, dispositions = 0, is_closed = false
+  var openings = 0, dispositions = 0, is_in_headers = false, is_closed = false
   for line in content.split('\n') {
     if is_closed { fail Refusal.broken_boundaries }
     is_closed = line.trim_end() == closing
-    if line.trim_end() == opening { openings += 1 }
+    if line.trim_end() == opening {
+      openings += 1
+      is_in_headers = true
+    }
+
+    if line.trim().is_empty() { is_in_headers = false }
+    if is_in_headers and line.utf8() is none { fail Refusal.garbled_header }
     if is_header(line, "Content-Disposition") { dispositions += 1 }
   }
 
