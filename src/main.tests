@@ -420,3 +420,28 @@ test "a form with a wiped stretch is set aside, and its lost answers get no call
       """
   })
 }
+
+test "an id or a contact that the farmer was told to skip isn't used" with scenarios {
+  with_tool(() => {
+    census = """
+      census "Test"
+      question listed "On the register?" yes/no
+      question id "Register number" text farm id ask if listed is yes
+      question agent "Agent's phone" text contact ask if listed is yes
+      """
+    expect sheets_for(census, ["listed=no|id=skip|agent=555", "listed=no|id=skip"]) == """
+      Test
+      2 files: 2 checked, 0 set aside.
+      2 farms: 0 to call.
+
+      ========================================================================
+      Farm with no id: no call needed
+      Form: a.form
+
+      ========================================================================
+      Farm with no id: no call needed
+      Form: b.form
+
+      """
+  })
+}
