@@ -111,3 +111,28 @@ test reason {
   :not_text("pump")    => "damaged: the answer to pump isn't UTF-8 text"
   :malformed("a typo") => "damaged: a typo"
 }
+
+test "what's written in a skipped question changes nothing that's printed" {
+  kind = each("text", "number", "one of 7, well", "any of 7, well")
+  detail = each("", "optional", "contact", "farm id")
+  gate = each("ask if wet is yes", "only if spared > 0")
+  census = notation.parse("""
+    census ""
+    question wet "" yes/no
+    question spared "" number ask if wet is yes
+    question it "" {kind} {detail} {gate}
+    question acres "" number
+    """)
+  caps = Caps { form_bytes: 10_000, parts: 20, part_bytes: 100 }
+  texts = ["", each("it=7", "it=well", "it=skip", "it=7 it=8")].map(written => {
+    var report = Report.new()
+    for at, rest in ["acres=", "acres=1"] {
+      saved = form_of("wet=no {written} {rest}")
+      report.add_checked(census, "{at}", forms.check(census, saved, caps))
+    }
+
+    report.text("")
+  })
+
+  expect texts[1] == texts[0]
+}
