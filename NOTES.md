@@ -26,6 +26,7 @@
    the rest.
 7. On a ruled-out question, the farmer is called exactly when something written there says something.
 8. Nothing written in a question that `ask if` skipped, or whose route is unknown, leads to a call.
+   What's written in a skipped one changes nothing on a sheet.
 9. What's written in a ruled-out question never steers the route or enters a sum.
 
 ## Other rules
@@ -50,5 +51,7 @@
 - Subfolders, links and unreadable files are listed as set aside. No file is moved or changed.
 - Farm ids match in any case. A form has no id if that's blank, unclear (as two different ids are) or
   says nothing, such as "n/a" or "—". It then has a sheet to itself.
+- A farm id or a contact that was skipped isn't used. One that's ruled out, or whose route is unknown,
+  still is.
 - Sheets that need a call come first, and otherwise they're in the order of their files' names.
 - A sheet shows up to 160 columns of an answer, on one line, with control characters replaced.

@@ -146,7 +146,7 @@ pub fn CheckedForm.farm_id(self, census: Questionnaire) -> Text? {
   proved require @fits(census)
 
   at = try census.questions.find_where(question => question.is_farm_id)
-  if not @steps[at].answer.is_clear() { return none }
+  if @steps[at].verdict == :skipped or not @steps[at].answer.is_clear() { return none }
 
   kind = census.questions[at].kind
   values = answers.filled_in(@sent[at])

@@ -39,7 +39,7 @@ fn heading(census: Questionnaire, file_name: Str, form: CheckedForm) -> Text {
 
   var text = "Form: {shown(file_name)}\n"
   for at, question in census.questions {
-    if question.is_contact {
+    if question.is_contact and form.steps[at].verdict != :skipped {
       text.add("{question.prompt}: {written(form.sent[at]) else "(blank)"}\n")
     }
   }
