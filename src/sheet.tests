@@ -110,3 +110,27 @@ test "ordinary text is shown as it is, up to 160 columns" {
   expect shown("{char}".repeat(160)) == "{char}".repeat(160)
   expect shown("{char}".repeat(161)) == "{char}".repeat(159) + "…"
 }
+
+test "a long list doesn't hide the box that made a question required, or a misspelled field" {
+  crops = List.filled_by(20, at => "vegetable_{at}")
+  census = notation.parse("""
+    census ""
+    question crops "Crops?" any of {crops.join(", ")}
+    question acres "Acres?" number only if crops has vegetable_19
+    """)
+  pairs = crops.map(crop => "crops={crop} equipment=hoe").join(" ") + " Acres=4"
+  caps = Caps { form_bytes: 10_000, parts: 50, part_bytes: 100 }
+  expect write(census, "a.form", forms.check(census, form_of(pairs), caps)) == """
+    Form: a.form
+
+    [ ] MISSING: a required question was left blank.
+          Q2 Acres?
+            Expected: a number from 0 up
+        Asked because of:
+          Q1 Crops?
+            Answered: "{crops.join(", ")}"
+
+    Ignored, since the rules have no such field: equipment, Acres
+
+    """
+}
