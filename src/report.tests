@@ -136,3 +136,25 @@ test "what's written in a skipped question changes nothing that's printed" {
 
   expect texts[1] == texts[0]
 }
+
+test "no value, field or file goes unnamed, however many there are or however long its name" {
+  census = notation.parse("""
+    census ""
+    question wet "" yes/no
+    question it "" {each("text", "any of a, b")} {each("", "only if wet is yes")}
+    """)
+  padding = "x".repeat(each(1, 20, 145))
+  values = List.filled_by(each(2, 9, 100), at => "{padding}-value-{at}.")
+  fields = values.map(value => value.replace("value", "field"))
+  saved = form_with(["wet=no"] + values.map(value => "it={value}") + fields.map(name => "{name}="))
+  caps = Caps { form_bytes: 100_000, parts: 1000, part_bytes: 1000 }
+
+  // The longest names that most disks allow.
+  files = ["1".pad_start(255, 'f'), "2".pad_start(255, 'f')]
+  var report = Report.new()
+  report.add_checked(census, files[0], forms.check(census, saved, caps))
+  report.add_set_aside(files[1], :cut_short)
+
+  text = report.text("")
+  for name in values + fields + files { expect text.contains(name) }
+}
