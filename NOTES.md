@@ -42,8 +42,8 @@
   isn't a digit.
 - Options match in any case. Field names have to match exactly.
 - The words for none, which README.md lists, count in any case, and with or without a full stop.
-- A field that the rules don't name is noted on the sheet, and is no reason to call. A form with none
-  of the census's fields is set aside.
+- A field that the rules don't name is noted once on the sheet, and is no reason to call. A form with
+  none of the census's fields is set aside.
 - A form is set aside if it has text before its first boundary or after its last, is shorter than its
   Content-Length, or has a part with no name, in base64 or with a header that isn't UTF-8. So is one
   with an answer that isn't UTF-8, has a zero byte, or has a line that begins "Content-Disposition:",
@@ -54,4 +54,5 @@
 - A farm id or a contact that was skipped isn't used. One that's ruled out, or whose route is unknown,
   still is.
 - Sheets that need a call come first, and otherwise they're in the order of their files' names.
-- A sheet shows up to 160 columns of an answer, on one line, with control characters replaced.
+- A sheet shows every value of an answer that it quotes, and up to 160 columns of each, on one line,
+  with control characters replaced. A file's name is never shortened.

@@ -3,7 +3,7 @@ import unicode
 import ./forms { CheckedForm }
 import ./pieces
 import ./questionnaire { Questionnaire }
-import ./sheet { shown }
+import ./sheet { on_one_line, shown }
 import ./submission { Refusal }
 
 pub type Report {
@@ -87,9 +87,9 @@ pub fn Report.add_set_aside(edit self, file_name: Str, refusal: Refusal) {
 }
 
 fn set_aside_line(file_name: Str, refusal: Refusal) -> Text {
-  claim result.starts_with("  {shown(file_name)}: ")
+  claim result.starts_with("  {on_one_line(file_name)}: ")
 
-  "  {shown(file_name)}: {shown(reason(refusal))}\n"
+  "  {on_one_line(file_name)}: {shown(reason(refusal))}\n"
 }
 
 pub fn Report.set_aside_count(self) -> Size {

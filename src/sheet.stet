@@ -11,11 +11,26 @@ const max_shown_width = 160
 
 // Makes outside text fit on one line, so that it can't pass for part of the sheet or steer a
 // terminal.
+pub fn on_one_line(text: Str) -> Text {
+  claim every byte in result.bytes { byte >= ' ' and byte != 127 }
+
+  printf.replace_control_chars(text.replace("\r\n", " ").replace("\n", " "))
+}
+
+// The same, and shortened if it's long.
 pub fn shown(text: Str) -> Text {
   claim every byte in result.bytes { byte >= ' ' and byte != 127 }
 
-  line = printf.replace_control_chars(text.replace("\r\n", " ").replace("\n", " "))
-  unicode.truncate(line, max_shown_width, "…")
+  unicode.truncate(on_one_line(text), max_shown_width, "…")
+}
+
+// Each item is shortened by itself, since the last may be the one that a point rests on.
+fn listed(items: [Text]) -> Text {
+  claim every item in items { result.contains(shown(item)) }
+
+  texts = items.map(item => shown(item))
+  proof pieces.join_has_each(texts, ", ")
+  texts.join(", ")
 }
 
 pub fn write(census: Questionnaire, file_name: Str, form: CheckedForm) -> Text {
@@ -37,7 +52,7 @@ pub spec fn has_every_point(text: [u8], census: Questionnaire, form: CheckedForm
 fn heading(census: Questionnaire, file_name: Str, form: CheckedForm) -> Text {
   proved require form.fits(census)
 
-  var text = "Form: {shown(file_name)}\n"
+  var text = "Form: {on_one_line(file_name)}\n"
   for at, question in census.questions {
     if question.is_contact and form.steps[at].verdict != :skipped {
       text.add("{question.prompt}: {written(form.sent[at]) else "(blank)"}\n")
@@ -128,9 +143,8 @@ fn notes(form: CheckedForm) -> Text {
   }
 
   if not form.unknown_fields.is_empty() {
-    text.add(
-      "\nIgnored, since the rules have no such field: {shown(form.unknown_fields.join(", "))}\n"
-    )
+    names = Set.of(form.unknown_fields).keys()
+    text.add("\nIgnored, since the rules have no such field: {listed(names)}\n")
   }
 
   text
@@ -139,10 +153,10 @@ fn notes(form: CheckedForm) -> Text {
 // Returns the farmer's own words, or none for a blank.
 fn written(sent: [Text]) -> Text? {
   claim (result is none) == sent.all(value => unicode.trim(value).is_empty())
-  claim if result is some(words) { words == shown(answers.filled_in(sent).join(", ")) }
+  claim if result is some(words) { words == listed(answers.filled_in(sent)) }
 
   values = answers.filled_in(sent)
-  if values.is_empty() { none } else { shown(values.join(", ")) }
+  if values.is_empty() { none } else { listed(values) }
 }
 
 table flaw_text(flaw: Flaw) -> Str {
