@@ -445,3 +445,20 @@ test "an id or a contact that the farmer was told to skip isn't used" with scena
       """
   })
 }
+
+test "an answer that's repeated in another spelling is still one answer" with scenarios {
+  with_tool(() => {
+    expect sheets_for(dry_creek, [
+      "id=a1|id=A1|acres=5|acres=5.0|irrigated=2|source=Well|source=well|pump=hand|power=1",
+    ]) == """
+      Dry Creek
+      1 file: 1 checked, 0 set aside.
+      1 farm: 0 to call.
+
+      ========================================================================
+      Farm a1: no call needed
+      Form: a.form
+
+      """
+  })
+}
