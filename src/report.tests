@@ -158,3 +158,41 @@ test "no value, field or file goes unnamed, however many there are or however lo
   text = report.text("")
   for name in values + fields + files { expect text.contains(name) }
 }
+
+// Ways to write an answer. Those of one kind with the same `answer` mean the same.
+table Spelling | kind: Str            | written: Str | answer: Int {
+  upper        | "text"               | "É1"         | 1
+  lower        | "text"               | " é1"        | 1
+  two_chars    | "text"               | "E\u{301}1"  | 1
+  no_accent    | "text"               | "E1"         | 2
+  digit        | "text"               | "7"          | 3
+  zero_digit   | "text"               | "07"         | 4
+  plain        | "number"             | "1200"       | 1
+  comma        | "number"             | "1,200"      | 1
+  zeros        | "number"             | "01200.00"   | 1
+  point        | "number"             | "1.200"      | 2
+  well         | "one of well, river" | "well"       | 1
+  capitals     | "one of well, river" | "WELL"       | 1
+  river        | "one of well, river" | "River"      | 2
+}
+
+test "two spellings are one answer, and one farm, exactly when they mean the same" {
+  first = each(Spelling.all)
+  census = notation.parse(`census "" question id "" ` + "{first.kind} farm id")
+  caps = Caps { form_bytes: 10_000, parts: 20, part_bytes: 100 }
+  for second in Spelling.all.filter(other => other.kind == first.kind) {
+    pairs: List<Text> = ["id={first.written}", "id={second.written}"]
+    is_same = first.answer == second.answer
+    both = forms.check(census, form_with(pairs), caps)
+    expect both.findings.map(finding => finding.problem)
+      == if is_same { [] } else { [:unclear(0, :several_answers)] }
+
+    var report = Report.new()
+    report.add_checked(census, "both", both)
+    for pair in pairs {
+      report.add_checked(census, pair, forms.check(census, form_with([pair]), caps))
+    }
+
+    expect report.totals().farms == if is_same { 1 } else { 3 }
+  }
+}
