@@ -36,6 +36,8 @@
 - An answer is also unclear if it's out of range or not among the options, or if a single answer was
   sent with two different values. On the route it's a point to settle, even if the question is
   optional. So "0 acres" or "none" is unclear in a number question there.
+- Values aren't different if they're the same number, as 5 and 5.0 are, or the same words in another
+  case.
 - A ruled-out question gets at most one point, which is a conflict that quotes what was written. It's
   never reported as unclear.
 - A digit of any script, such as the １ in "１0", keeps a value from counting as 0. The ² in "0 m²"
@@ -49,8 +51,9 @@
   with an answer that isn't UTF-8, has a zero byte, or has a line that begins "Content-Disposition:",
   which looks like a lost boundary.
 - Subfolders, links and unreadable files are listed as set aside. No file is moved or changed.
-- Farm ids match in any case. A form has no id if that's blank, unclear (as two different ids are) or
-  says nothing, such as "n/a" or "—". It then has a sheet to itself.
+- Farm ids match in any case. 7 and 07 are one farm if the id is a number, and two if it's text.
+  A form has no id if that's blank, unclear (as two different ids are) or says nothing, such as "n/a"
+  or "—". It then has a sheet to itself.
 - A farm id or a contact that was skipped isn't used. One that's ruled out, or whose route is unknown,
   still is.
 - Sheets that need a call come first, and otherwise they're in the order of their files' names.

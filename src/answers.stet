@@ -15,6 +15,9 @@ pub type Answer = blank | unclear(Flaw) | words(Text) | amount(Amount) | choices
 
 pub type Flaw = not_a_number | not_whole | too_low | too_high | not_an_option | several_answers
 
+// Values that differ only in how they're written, such as 5 and 5.0, have the same meaning.
+pub type Meaning = amount(Amount) | words(Text)
+
 // What people write to say that they have none of something.
 const words_for_nothing: List<Text> = [
   "no", "none", "nil", "nothing", "n/a", "na", "not applicable", "0", "-", "--", "–", "—",
@@ -73,6 +76,14 @@ pub fn filled_in(sent: [Text]) -> List<Text> {
   values.keys()
 }
 
+pub fn meaning(kind: Kind, value: Str) -> Meaning {
+  match kind {
+    :text => :words(unicode.name_key(value))
+    :number(_) => if parse_amount(value) is some(amount) { :amount(amount) } else { :words(value) }
+    :one_of(_) | :any_of(_) => :words(value.lower_ascii())
+  }
+}
+
 // Reads all the values that a form has for one question. Ticked boxes each send their own.
 pub fn interpret(kind: Kind, sent: [Text]) -> Answer {
   // An answer is blank exactly when nothing but spaces was sent.
@@ -82,9 +93,12 @@ pub fn interpret(kind: Kind, sent: [Text]) -> Answer {
   // clear.
   claim every amount: Amount {
     (result == :amount(amount))
-      == (kind is :number(bounds) and is_within(amount, bounds) and any words: Text {
-        is_all_that_was_written(sent, words) and spells(words, amount)
-      })
+      == (kind is :number(bounds)
+        and is_within(amount, bounds)
+        and (any words: Text { was_written(sent, words) })
+        and every words: Text {
+          if was_written(sent, words) { spells(words, amount) }
+        })
   }
 
   // Clear choices are just those that were written, and are among the options.
@@ -101,27 +115,34 @@ pub fn interpret(kind: Kind, sent: [Text]) -> Answer {
   claim if kind is :one_of(options) | :any_of(options) and result is :unclear(_) {
     (any words: Text {
       was_written(sent, words) and not options.has(words.lower_ascii())
-    }) or (kind is :one_of(_) and every words: Text { not is_all_that_was_written(sent, words) })
+    })
+      or (kind is :one_of(_) and any first: Text, second: Text {
+        was_chosen(sent, first) and was_chosen(sent, second) and first != second
+      })
   }
 
-  // Text is clear exactly when one thing was written.
-  claim every words: Text {
-    (result == :words(words)) == (kind == :text and is_all_that_was_written(sent, words))
-  }
+  // Text is clear exactly when one thing was written, in whatever case, and is then as written.
+  claim (result is :words(_))
+    == (kind == :text and any words: Text { is_all_that_was_written(sent, words) })
+  claim if result is :words(words) { is_all_that_was_written(sent, words) }
 
   values = filled_in(sent)
   if values.is_empty() { return :blank }
-  prove if values.size > 1 {
-    every words: Text { not is_all_that_was_written(sent, words) }
+
+  prove every value in values { was_chosen(sent, value.lower_ascii()) }
+
+  meanings = values.map(value => meaning(kind, value))
+  if kind is not :any_of(_) and meanings.any(other => other != meanings[0]) {
+    return :unclear(:several_answers)
   }
 
-  if values.size > 1 and kind is not :any_of(_) { return :unclear(:several_answers) }
-  prove if values.size == 1 { is_all_that_was_written(sent, values[0]) }
+  prove if kind == :text { is_all_that_was_written(sent, values[0]) }
 
   match kind {
     :text => :words(values[0])
     :number(bounds) => interpret_number(values[0], bounds)
-    :one_of(options) | :any_of(options) => interpret_choices(values, options)
+    :one_of(options) => interpret_choices(values[..1], options)
+    :any_of(options) => interpret_choices(values, options)
   }
 }
 

@@ -6,10 +6,10 @@ pub spec fn was_written(sent: [Text], words: Str) -> Bool {
   not words.is_empty() and any value in sent { unicode.trim(value) == words }
 }
 
-// Any other value is a blank or a repeat.
+// Any other value is a blank or a repeat, perhaps in another case.
 pub spec fn is_all_that_was_written(sent: [Text], words: Str) -> Bool {
-  was_written(sent, words) and every value in sent {
-    unicode.trim(value).is_empty() or unicode.trim(value) == words
+  was_written(sent, words) and every other: Text {
+    if was_written(sent, other) { unicode.name_key(other) == unicode.name_key(words) }
   }
 }
 

@@ -1,6 +1,6 @@
 // Checks one saved form against the questionnaire.
 import unicode
-import ./answers
+import ./answers { Meaning }
 import ./causes { Causes }
 import ./findings { Finding }
 import ./questionnaire { Question, Questionnaire }
@@ -141,8 +141,11 @@ pub spec fn CheckedForm.fits(self, census: Questionnaire) -> Bool {
     and every finding in @findings { finding.fits(census) }
 }
 
-// Returns the farm's id as it was written, or none if the form doesn't give one.
-pub fn CheckedForm.farm_id(self, census: Questionnaire) -> Text? {
+// Forms are from the same farm if their ids have the same meaning.
+pub data FarmId { written: Text, meaning: Meaning }
+
+// Returns none if the form doesn't give one.
+pub fn CheckedForm.farm_id(self, census: Questionnaire) -> FarmId? {
   proved require @fits(census)
 
   at = try census.questions.find_where(question => question.is_farm_id)
@@ -150,5 +153,8 @@ pub fn CheckedForm.farm_id(self, census: Questionnaire) -> Text? {
 
   kind = census.questions[at].kind
   values = answers.filled_in(@sent[at])
-  if values.any(value => answers.says_something(kind, value)) { values.join(", ") } else { none }
+  if not values.any(value => answers.says_something(kind, value)) { return none }
+
+  written = if kind is :any_of(_) { values.join(", ") } else { values[0] }
+  FarmId { written, meaning: answers.meaning(kind, written) }
 }

@@ -38,7 +38,7 @@ test "an answer has to be UTF-8, but an attachment needn't be" {
 }
 
 test "only a real answer identifies a farm" {
-  expect checked("id=F1").farm_id(small_census()) == "F1"
+  expect checked("id=F1").farm_id(small_census())?.written == "F1"
   expect checked(each("id=", "id=n/a", "id=F1 id=F2")).farm_id(small_census()) is none
 }
 
@@ -120,7 +120,7 @@ test "nothing gets a call if its question was skipped, or its route is unknown" 
 
 test "a farm id that's unclear or zero names no farm" {
   census = notation.parse(`census "" question id "" whole number to 500 farm id`)
-  expect check(census, form_of("id=12"), roomy).farm_id(census) == "12"
+  expect check(census, form_of("id=12"), roomy).farm_id(census)?.written == "12"
   id = each("00", "F1", "1.5", "900")
   expect check(census, form_of("id={id}"), roomy).farm_id(census) is none
 }

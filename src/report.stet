@@ -1,5 +1,5 @@
 // Gathers the sheets by farm, under a cover that accounts for every file.
-import unicode
+import ./answers { Meaning }
 import ./forms { CheckedForm }
 import ./pieces
 import ./questionnaire { Questionnaire }
@@ -31,7 +31,7 @@ pub type Report {
 pub spec data File { name: Text, farm: FarmKey?, text: Text, points: Size }
 
 // A form with no farm id is a farm by itself.
-pub type FarmKey = id(Text) | file(Text)
+pub type FarmKey = id(Meaning) | file(Text)
 type Farm { heading: Text, forms: List<Text> = [], points: Size = 0 }
 
 spec fn texts_under(farm: FarmKey?, files: [File]) -> List<Text> {
@@ -71,7 +71,7 @@ fn farm_of(census: Questionnaire, file_name: Str, form: CheckedForm) -> (FarmKey
   proved require form.fits(census)
 
   match form.farm_id(census) {
-    some(id) => (FarmKey.id(unicode.name_key(id)), "Farm {shown(id)}")
+    some(id) => (FarmKey.id(id.meaning), "Farm {shown(id.written)}")
     none => (FarmKey.file(file_name), "Farm with no id")
   }
 }
