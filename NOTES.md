@@ -6,12 +6,32 @@
   skip. So the rules say which kind of skip each one is. After `ask if`, whatever was written is
   ignored. After `only if`, a value that says something contradicts the earlier answer, and the call
   is about that contradiction. So a farmer who writes "skip" there is called, though one who leaves a
-  blank or writes 0 or "none" isn't.
+  blank or writes 0 or "none" isn't. If a question has both kinds and both fail, the `only if` wins,
+  so a farmer can be called about a page that `ask if` spared them.
+- **Should a comparison on a ruled-out number find a conflict?** Say a dry farm has no pump, so its
+  `hp` is ruled out. An answer under `only if hp >= 5` is a conflict, but one under `only if hp < 5` is
+  ignored, and `conflict ... if used > hp` never holds. Catching the second would also call a farmer
+  with no wheat for answering a question under `only if wheat = 0`. Reading `hp` as 0 would catch the
+  third, but would ask a dry farm about its small pump.
 - **What does a crop that isn't grown add to a total?** A question that an `only if` has ruled out
   is left out of a sum, because the farmer's earlier answer says there is none, and the sheet shows
   that answer. Any other blank leaves the sum unknown.
 - **Which form counts when a farm sent two?** Nothing says which is newer, so each is checked by
-  itself, and both go on the farm's one sheet.
+  itself, and both go on the farm's one sheet. If they disagree, it can still say "no call needed".
+- **Is a word for none an answer to a required text question?** It's taken as one. So an irrigated farm
+  whose pump is "-" isn't called, and nor is one whose id is "n/a".
+- **Should a conflict rule that a blank left unchecked be noted?** It isn't. If the blank is optional,
+  the sheet says "no call needed", even when the other terms of a sum are already too large.
+- **Is an invisible character a blank?** A zero-width space or a byte-order mark counts as writing. So
+  by itself it fills a required text question, and is a conflict in a ruled-out one.
+- **May a field that the rules don't name hold any bytes?** It may, since it could be an attachment. So
+  if a wiped stretch of the file begins in one, the answers that it swallows are reported as missing.
+  Only letting parts with a file name hold such bytes would narrow that.
+- **Should more whole forms be accepted?** One is set aside if it begins with a byte-order mark or an
+  empty line, if its HTTP Content-Type is folded over two lines, or if an answer or an attachment has a
+  line that begins "Content-Disposition:". The last is how a lost boundary is noticed.
+- **Should a sheet's length be limited?** Only the caps limit it, so that nothing a point rests on is
+  hidden. A hostile form can print a line of over 100 KB, by many values or by combining marks.
 
 ## Rules that must always hold
 1. Nobody is called about a question they were rightly told to skip. The one thing reported there

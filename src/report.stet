@@ -127,7 +127,7 @@ fn Report.sheets(self, needs_call: Bool) -> Text {
   }
 
   texts = @farms_where(needs_call).map(key => @farms[key].text())
-  proof pieces.join_has_each(texts, "")
+  proof pieces.join_has_each(texts, "")  // Each farm's sheet is in the result.
   prove every file in @files {
     if file.farm is some(key) and has_a_point(@files, key) == needs_call {
       texts.join("").contains(file.text)
