@@ -34,3 +34,8 @@ pub fn form_with(pairs: [Text]) -> Text {
 
   form + "--XyZ--\r\n"
 }
+
+// Gives the field of this name a file name, as a browser does for an upload.
+pub fn with_file_name(form: Str, field: Str, file_name: Str) -> Text {
+  form.replace("name=\"{field}\"", "name=\"{field}\"; filename=\"{file_name}\"")
+}

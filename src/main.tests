@@ -1,6 +1,6 @@
 // These tests run the real main on a simulated machine.
 import server/scenarios { CommandResult, main_host, run_command, start_command, write_file }
-import ./helpers { form_of, form_with }
+import ./helpers { form_of, form_with, with_file_name }
 
 const rules = """
   census "Test"
@@ -460,5 +460,47 @@ test "an answer that's repeated in another spelling is still one answer" with sc
       Form: a.form
 
       """
+  })
+}
+
+const one_pump = """
+  census "Dry Creek"
+  question id "Farm number" text farm id
+  question acres "Acres under crops?" number
+  question irrigated "Acres irrigated?" number
+  question pump "Which pump?" text only if irrigated > 0
+  """
+
+test "a form that's wiped from inside a field that the rules don't name is set aside"
+    with scenarios {
+  with_tool(() => {
+    write_file("census.rules", one_pump)
+    write_file("sent/a.form", form_of("id=A saved_by=front{"\u{0}".repeat(62)} irrigated=0"))
+    with_photo = form_of("id=B photo=GIF89a\u{1}\u{0}\u{1}\u{0}; acres=40 irrigated=0")
+    write_file("sent/b.form", with_file_name(with_photo, "photo", "field.gif"))
+    write_file("sent/c.form", form_with(["id=C", "saved_by=front desk", "acres=40", "irrigated=0"]))
+    run = run_command("census.rules sent")
+    expect run.stdout == """
+      Dry Creek
+      3 files: 2 checked, 1 set aside.
+      2 farms: 0 to call.
+
+      SET ASIDE, AND NOT CHECKED
+        a.form: damaged: the answer to saved_by isn't UTF-8 text
+
+      ========================================================================
+      Farm B: no call needed
+      Form: b.form
+
+      Ignored, since the rules have no such field: photo
+
+      ========================================================================
+      Farm C: no call needed
+      Form: c.form
+
+      Ignored, since the rules have no such field: saved_by
+
+      """
+    expect run.exit_code == 1
   })
 }
