@@ -1,4 +1,4 @@
-import ./helpers { form_of, form_with }
+import ./helpers { form_of, form_with, with_file_name }
 import ./notation
 
 const roomy = Caps { form_bytes: 10_000, parts: 20, part_bytes: 100 }
@@ -143,6 +143,34 @@ test "a form is refused whichever stretch of it a failing disk wipes" {
     var saved = copy whole.bytes
     for end in start..whole.size {
       saved[end] = filler
+      expect check(census, saved, caps) fails _
+    }
+  }
+}
+
+test "a wipe with zero bytes is refused wherever it begins, unless an attachment takes it in" {
+  set_time_limit(120s)
+
+  // Each form has something besides answers, and a blank, which can pass for the end of a header.
+  whole = each(
+    form_of("id=F1 by=desk oats= crops=rice"),
+    with_file_name(form_of("id=F1 scan= crops=rice"), "scan", ""),
+    with_file_name(form_of("id=F1 scan=GIF oats= crops=rice"), "scan", "a.gif"),
+    "Content-Type: multipart/form-data; boundary=XyZ\r\nHost: a\r\n\r\n"
+      + form_of("id=F1 oats= crops=rice"),
+  )
+  census = small_census()
+  expect check(census, whole, roomy).findings == []
+
+  // An attachment goes on until a whole boundary line ends it.
+  attachment = "GIF\r\n--XyZ\r"
+  caps = Caps { ..roomy, part_bytes: whole.size }
+  for start in 0..whole.size {
+    if whole.find_bytes(attachment) is some(at) and at <= start < at + attachment.size { continue }
+
+    var saved = copy whole.bytes
+    for end in start..whole.size {
+      saved[end] = 0
       expect check(census, saved, caps) fails _
     }
   }
