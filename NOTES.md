@@ -24,9 +24,6 @@
   the sheet says "no call needed", even when the other terms of a sum are already too large.
 - **Is an invisible character a blank?** A zero-width space or a byte-order mark counts as writing. So
   by itself it fills a required text question, and is a conflict in a ruled-out one.
-- **May a field that the rules don't name hold any bytes?** It may, since it could be an attachment. So
-  if a wiped stretch of the file begins in one, the answers that it swallows are reported as missing.
-  Only letting parts with a file name hold such bytes would narrow that.
 - **Should more whole forms be accepted?** One is set aside if it begins with a byte-order mark or an
   empty line, if its HTTP Content-Type is folded over two lines, or if an answer or an attachment has a
   line that begins "Content-Disposition:". The last is how a lost boundary is noticed.
@@ -48,6 +45,7 @@
 8. Nothing written in a question that `ask if` skipped, or whose route is unknown, leads to a call.
    What's written in a skipped one changes nothing on a sheet.
 9. What's written in a ruled-out question never steers the route or enters a sum.
+10. A form wiped with zero bytes, from inside any field but an attachment, is never checked as whole.
 
 ## Other rules
 - A field that's absent, empty or only spaces is blank. So is a group of boxes with none ticked.
@@ -68,8 +66,10 @@
   none of the census's fields is set aside.
 - A form is set aside if it has text before its first boundary or after its last, is shorter than its
   Content-Length, or has a part with no name, in base64 or with a header that isn't UTF-8. So is one
-  with an answer that isn't UTF-8, has a zero byte, or has a line that begins "Content-Disposition:",
-  which looks like a lost boundary.
+  with a zero byte in its HTTP headers, or with a line in any part's content that begins
+  "Content-Disposition:", which looks like a lost boundary.
+- A form is also set aside if a field isn't UTF-8 or has a zero byte, unless that field is an
+  attachment: one that the rules don't name, and whose header gives a file name that isn't empty.
 - Subfolders, links and unreadable files are listed as set aside. No file is moved or changed.
 - Farm ids match in any case. 7 and 07 are one farm if the id is a number, and two if it's text.
   A form has no id if that's blank, unclear (as two different ids are) or says nothing, such as "n/a"

@@ -71,16 +71,13 @@ fn sort_parts(census: Questionnaire, parts: [Part]) -> (List<List<Text>>, List<T
   var sent = List.filled(census.questions.size, List<Text>()), unknown_fields = List<Text>()
   for done, part in parts {
     invariant are_sorted_from(parts[..done], census, sent, unknown_fields)
-    invariant every earlier in parts[..done] {
-      if is_known(earlier, census) { is_text(earlier.content) }
-    }
+    invariant every earlier in parts[..done] { is_readable(earlier, census) }
 
     name = part.name.utf8_lossy()
     if census.find(name) is some(at) {
-      // Nobody types a zero byte. A wiped stretch of them may have swallowed the next parts.
-      if part.content.has(0) { fail Refusal.not_text(name) }
-      sent[at].push(part.content.utf8() else fail Refusal.not_text(name))
+      sent[at].push(text_of(part))
     } else {
+      if part.file_name.is_empty() { _ = text_of(part) }
       unknown_fields.push(name)
     }
   }
@@ -89,6 +86,12 @@ fn sort_parts(census: Questionnaire, parts: [Part]) -> (List<List<Text>>, List<T
   if sent.all(values => values.is_empty()) { fail Refusal.no_known_field }
 
   (sent, unknown_fields)
+}
+
+// Nobody types a zero byte. A wiped stretch of them may have swallowed the next parts.
+fn text_of(part: Part) -> Str {
+  if part.content.utf8() is some(text) and not part.content.has(0) { return text }
+  fail Refusal.not_text(part.name.utf8_lossy())
 }
 
 // Each question has the contents of just the parts that bear its name, in order.
@@ -108,9 +111,13 @@ spec fn are_sorted_from(
 }
 
 spec fn are_answers_to(census: Questionnaire, parts: [Part]) -> Bool {
-  (any part in parts { is_known(part, census) }) and every part in parts {
-    if is_known(part, census) { is_text(part.content) }
-  }
+  (any part in parts { is_known(part, census) })
+    and every part in parts { is_readable(part, census) }
+}
+
+// Only an attachment that answers no question may hold any bytes.
+spec fn is_readable(part: Part, census: Questionnaire) -> Bool {
+  is_text(part.content) or (not part.file_name.is_empty() and not is_known(part, census))
 }
 
 spec fn is_text(content: [u8]) -> Bool { is_utf8(content) and not content.has(0) }

@@ -29,12 +29,21 @@ test "a form for some other survey is refused" {
   expect checked("cows=4") fails Refusal.no_known_field
 }
 
-test "an answer has to be UTF-8, but an attachment needn't be" {
-  garbled = form_of("id=? crops=rice").bytes.replace("?", [0xff])
-  expect check(small_census(), garbled, roomy) fails Refusal.not_text("id")
+test "a field has to be UTF-8 text, unless it's an attachment that answers no question" {
+  field = each("id", "photo")
+  byte: u8 = each(0, 0xff)
+  form = form_of("id=F1 crops=rice {field}=?")
+  for unattached in [form, with_file_name(form, field, "")] {
+    garbled = unattached.bytes.replace("?", [byte])
+    expect check(small_census(), garbled, roomy) fails Refusal.not_text(field)
+  }
 
-  with_photo = form_of("id=F1 crops=rice photo=?").bytes.replace("?", [0xff])
-  expect check(small_census(), with_photo, roomy).findings == []
+  attached = with_file_name(form, field, "a.gif").bytes.replace("?", [byte])
+  if field == "photo" {
+    expect check(small_census(), attached, roomy).findings == []
+  } else {
+    expect check(small_census(), attached, roomy) fails Refusal.not_text(field)
+  }
 }
 
 test "only a real answer identifies a farm" {

@@ -228,6 +228,7 @@ fn reason(refusal: Refusal) -> Text {
     :cut_short => "damaged: it's cut short"
     :broken_boundaries => "damaged: its boundaries and its parts don't match"
     :garbled_header => "damaged: a part's header isn't UTF-8"
+    :wiped_http_header => "damaged: an HTTP header has a zero byte"
     :unnamed_part => "damaged: a part has no field name"
     :unknown_encoding => "a part is in a transfer encoding that can't be read"
     :not_text(name) => "damaged: the answer to {name} isn't UTF-8 text"

@@ -106,6 +106,7 @@ test "forms are gathered as a clerk would gather them by hand" (folder: Folder) 
 test reason {
   :not_a_form          => "it isn't a saved form"
   :no_known_field      => "it has none of this census's questions"
+  :wiped_http_header   => "damaged: an HTTP header has a zero byte"
   :unnamed_part        => "damaged: a part has no field name"
   :unknown_encoding    => "a part is in a transfer encoding that can't be read"
   :not_text("pump")    => "damaged: the answer to pump isn't UTF-8 text"

@@ -38,6 +38,7 @@ func Split(body []byte, boundary []byte, partCount Int, partBytes Int) ([]Part, 
 		}
 		parts = append(parts, Part{
 			Name:     []byte(part.FormName()),
+			FileName: []byte(part.FileName()),
 			Encoding: []byte(part.Header.Get("Content-Transfer-Encoding")),
 			Content:  content,
 		})

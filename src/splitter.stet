@@ -1,9 +1,9 @@
 // Splits a saved form into its parts, with Go's mime/multipart. splitter.go answers the port.
 import glue
 
-// `name` is empty if the part isn't a named form field. `encoding` is its
-// Content-Transfer-Encoding, unless it has none or Go has undone it.
-pub data Part { name: List<u8>, encoding: List<u8>, content: List<u8> }
+// `name` is empty if the part isn't a named form field, and `file_name` if it isn't an attachment.
+// `encoding` is its Content-Transfer-Encoding, unless it has none or Go has undone it.
+pub data Part { name: List<u8>, file_name: List<u8>, encoding: List<u8>, content: List<u8> }
 
 pub port Splitter {
   // Returns the boundary from the value of a multipart/form-data Content-Type.

@@ -16,10 +16,11 @@ pub type Refusal =
   | cut_short
   | broken_boundaries
   | garbled_header
+  | wiped_http_header
   | unnamed_part
   | unknown_encoding
   | no_known_field
-  | not_text(Text)   // with the question's name
+  | not_text(Text)   // with the field's name
   | malformed(Text)  // with Go's reason
 
 // Returns the parts of a saved form, which is a multipart body with or without its HTTP headers.
@@ -36,18 +37,22 @@ pub fn open(saved: [u8], caps: Caps) -> List<Part> {
 
   if saved.size > caps.form_bytes { fail Refusal.too_large(caps.form_bytes) }
 
-  parts = split_within(find_body(saved), caps)
+  body = find_body(saved)
+  parts = split_within(body, caps)
   if parts.any(part => part.name.is_empty()) { fail Refusal.unnamed_part }
   if not parts.all(part => is_plain(part.encoding)) { fail Refusal.unknown_encoding }
+
+  // A wiped stretch that begins among the HTTP headers may have swallowed the first parts.
+  if body.headers.has(0) { fail Refusal.wiped_http_header }
 
   parts
 }
 
-type Body { content: [u8], boundary: List<u8> }
+type Body { headers: [u8], content: [u8], boundary: List<u8> }
 
 fn find_body(saved: [u8]) -> Body {
   if saved.strip_prefix("--") is some(rest) {
-    return Body { content: saved, boundary: rest.cut('\n').0.trim_end() }
+    return Body { headers: "", content: saved, boundary: rest.cut('\n').0.trim_end() }
   }
 
   (headers, content) = cut_headers(saved) else fail Refusal.not_a_form
@@ -57,7 +62,7 @@ fn find_body(saved: [u8]) -> Body {
     fail Refusal.cut_short
   }
 
-  Body { content, boundary }
+  Body { headers, content, boundary }
 }
 
 // Returns what comes before the first empty line, and what comes after it.

@@ -60,6 +60,7 @@ test "other damage has its reason" {
   ) fails Refusal.cut_short
   expect open(whole.replace("\r\n\r\n12", "\r\n12"), roomy) fails Refusal.malformed(_)
   expect open(whole.replace("name=\"wet\"", "nome=\"wet\""), roomy) fails Refusal.unnamed_part
+  expect open("{headers}Host: \u{0}\r\n\r\n{whole}", roomy) fails Refusal.wiped_http_header
 }
 
 fn encoded(encoding: Str, value: Str) -> Text {
