@@ -105,3 +105,66 @@ test "every mix of answers gives what a clerk would find by hand" {
   expect findings_for("acres={acres} wet={wet} wet_acres={wet_acres} pump={pump} hands={hands}")
     == by_hand(acres, wet, wet_acres, pump, hands)
 }
+
+// What can become of a term of a sum. It adds `least`, or if it `is_open`, any amount from that up.
+table Term      | gate: Str                   | written: Str | least: Int | is_open: Bool | is_answered: Bool {
+  zero          | "ask if wet is no"          | "0"          | 0          | false         | true
+  five          | "ask if wet is no"          | "5"          | 5          | false         | true
+  blank         | "ask if wet is no"          | ""           | 0          | true          | false
+  unclear       | "ask if wet is no"          | "101"        | 0          | true          | false
+  skipped       | "ask if wet is yes"         | "50"         | 0          | true          | false
+  unknown_route | "only if unanswered is yes" | "50"         | 0          | true          | false
+  ruled_out     | "only if wet is yes"        | "50"         | 0          | false         | false
+}
+
+fn is_so(left: Int, symbol: Str, right: Int) -> Bool {
+  symbol.has(if left < right { '<' } else if left > right { '>' } else { '=' })
+}
+
+test "a sum is a conflict exactly when it has an answer, and nothing else could put it right" {
+  first = each(Term.all)
+  second = each(Term.all)
+  limit = each(Term.all)
+  (symbol, mirrored) = each(("<", ">"), ("<=", ">="), ("=", "="), (">=", "<="), (">", "<"))
+  for extra in [0, 5, 6] {
+    census = notation.parse("""
+      census ""
+      question wet "" yes/no
+      question unanswered "" yes/no
+      question first "" number to 100 {first.gate}
+      question second "" number to 100 {second.gate}
+      question limit "" number to 100 {limit.gate}
+      conflict "" if first + second + {extra} {symbol} limit
+      conflict "" if limit {mirrored} first + second + {extra}
+      """)
+    pairs = "wet=no first={first.written} second={second.written} limit={limit.written}"
+    steps = route.walk(census.questions, answers_for(census, pairs))
+    found = find(census, sent_for(census, pairs), steps)
+
+    least = first.least + second.least + extra
+    most = if first.is_open or second.is_open { least + 100 } else { least }
+    is_due = (first.is_answered or second.is_answered)
+      and limit.is_answered
+      and is_so(least, symbol, limit.least)
+      and is_so(most, symbol, limit.least)
+
+    var cited = List<Size>()
+    if first == :ruled_out or second == :ruled_out { cited.push(0) }
+    if first.is_answered { cited.push(2) }
+    if second.is_answered { cited.push(3) }
+    cited.push(4)
+    expect found.filter(point => point.problem is :conflict(_))
+      == if is_due { [finding(:conflict(0), cited), finding(:conflict(1), cited)] } else { [] }
+  }
+}
+
+test "a sum that's already too large counts in an `and` or an `or` like any test that holds" {
+  sum = "acres + hands > 5"
+  expect findings_for("acres=10 wet=no", `conflict "" if wet is yes and ` + sum) == []
+  expect findings_for("acres=10 wet=no", `conflict "" if wet is no and ` + sum)
+    == [finding(:conflict(1), [0, 1])]
+  expect findings_for("acres=10 wet=no", `conflict "" if wet is yes or ` + sum)
+    == [finding(:conflict(1), [0])]
+  expect findings_for("acres=10 wet=no", `conflict "" if wet is no or ` + sum)
+    == [finding(:conflict(1), [0, 1])]
+}
