@@ -15,13 +15,11 @@
   third, but would ask a dry farm about its small pump.
 - **What does a crop that isn't grown add to a total?** A question that an `only if` has ruled out
   is left out of a sum, because the farmer's earlier answer says there is none, and the sheet shows
-  that answer. Any other blank leaves the sum unknown.
+  that answer. Any other blank leaves the sum unknown, though it may already be too large.
 - **Which form counts when a farm sent two?** Nothing says which is newer, so each is checked by
   itself, and both go on the farm's one sheet. If they disagree, it can still say "no call needed".
 - **Is a word for none an answer to a required text question?** It's taken as one. So an irrigated farm
   whose pump is "-" isn't called, and nor is one whose id is "n/a".
-- **Should a conflict rule that a blank left unchecked be noted?** It isn't. If the blank is optional,
-  the sheet says "no call needed", even when the other terms of a sum are already too large.
 - **Is an invisible character a blank?** A zero-width space or a byte-order mark counts as writing. So
   by itself it fills a required text question, and is a conflict in a ruled-out one.
 - **Should more whole forms be accepted?** One is set aside if it begins with a byte-order mark or an
@@ -46,6 +44,7 @@
    What's written in a skipped one changes nothing on a sheet.
 9. What's written in a ruled-out question never steers the route or enters a sum.
 10. A form wiped with zero bytes, from inside any field but an attachment, is never checked as whole.
+11. A conflict rule is only reported if it would still hold whatever filled the blanks.
 
 ## Other rules
 - A field that's absent, empty or only spaces is blank. So is a group of boxes with none ticked.
@@ -58,6 +57,7 @@
   case.
 - A ruled-out question gets at most one point, which is a conflict that quotes what was written. It's
   never reported as unclear.
+- A conflict rule that a blank leaves unsettled gets no point or note.
 - A digit of any script, such as the １ in "１0", keeps a value from counting as 0. The ² in "0 m²"
   isn't a digit.
 - Options match in any case. Field names have to match exactly.

@@ -54,9 +54,35 @@ fn of_question(question: Question, steps: [Step], known: [Causes]) -> Causes {
   in_order(cited)
 }
 
-// Returns the answers that make a condition apply, or that rule it out. `known` has the causes of
-// the questions that it names.
-pub fn of_condition(condition: Condition, steps: [Step], known: [Causes]) -> Causes {
+// Returns the answers that make a conflict rule hold.
+pub fn of_conflict(condition: Condition, steps: [Step], known: [Causes]) -> Causes {
+  proved require known.size == steps.size, condition.is_before(steps.size)
+  proved require are_sound(known, steps)
+  claim every cause in result { route.is_relied_on(steps, cause) }
+  claim every cause: Size {
+    result.has(cause) == conflict_rests_on(cause, condition, steps, known)
+  }
+
+  var cited = List<Size>()
+  for at, alternative in condition.alternatives {
+    invariant every cause: Size {
+      cited.has(cause) == any each in condition.alternatives[..at] {
+        route.shows_conflict(each, steps)
+          and any test in each.tests { test_rests_on(cause, test, steps, known) }
+      }
+    }
+
+    if route.finds_conflict(alternative, steps) {
+      cited += alternative.tests.flat_map(test => of_test(test, steps, known))
+    }
+  }
+
+  in_order(cited)
+}
+
+// Returns the answers that make a gate's condition apply, or that rule it out. `known` has the
+// causes of the questions that it names.
+fn of_condition(condition: Condition, steps: [Step], known: [Causes]) -> Causes {
   proved require known.size == steps.size, condition.is_before(steps.size)
   proved require are_sound(known, steps)
   proved require route.is_true(condition, steps) or route.is_false(condition, steps)
@@ -109,18 +135,21 @@ fn of_alternative(
 }
 
 // A farmer isn't asked about a question that was ruled out, but about the answers that ruled it
-// out.
+// out. Any other question without a clear answer on the route decides nothing.
 fn of_test(test: Test, steps: [Step], known: [Causes]) -> List<Size> {
   proved require known.size == steps.size, test.is_before(steps.size)
   proved require are_sound(known, steps)
-  proved require route.test_is_true(test, steps) or route.test_is_false(test, steps)
   claim every cause in result { route.is_relied_on(steps, cause) }
   claim every cause: Size {
     result.has(cause) == test_rests_on(cause, test, steps, known)
   }
 
   test.questions().flat_map(question => {
-    if steps[question].verdict == :ruled_out { known[question] } else { [question] }
+    match steps[question].standing() {
+      :applies => [question]
+      :ruled_out => known[question]
+      :skipped | :unknown => []
+    }
   })
 }
 

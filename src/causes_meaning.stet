@@ -24,7 +24,21 @@ spec fn decides(gate: Gate, question: Question, steps: [Step]) -> Bool {
     or (gate.kind == :only_if and route.is_false(gate.condition, steps))
 }
 
-pub spec fn condition_rests_on(
+// A conflict rule rests on every test of each alternative that holds.
+pub spec fn conflict_rests_on(
+  cause: Size,
+  condition: Condition,
+  steps: [Step],
+  known: [Causes],
+) -> Bool {
+  opaque
+  any alternative in condition.alternatives {
+    route.shows_conflict(alternative, steps)
+      and any test in alternative.tests { test_rests_on(cause, test, steps, known) }
+  }
+}
+
+spec fn condition_rests_on(
   cause: Size,
   condition: Condition,
   steps: [Step],
@@ -62,11 +76,12 @@ spec fn test_rests_on(cause: Size, test: Test, steps: [Step], known: [Causes]) -
   }
 }
 
-// An answer stands for itself, and the answers that ruled a question out stand for that question.
+// A clear answer on the route stands for itself, and the answers that ruled a question out stand
+// for that question.
 spec fn stands_for(cause: Size, at: Size, steps: [Step], known: [Causes]) -> Bool {
   if route.was_ruled_out(steps, at) {
     at < known.size and known[at].has(cause)
   } else {
-    cause == at
+    cause == at and route.is_relied_on(steps, at)
   }
 }

@@ -51,11 +51,11 @@ pub proof fn causes_settle_a_conflict(
   require route.follows_the_rules(questions, steps), route.follows_the_rules(questions, other)
   require known.size == steps.size, are_exact(known, questions, steps)
   require every cause: Size {
-    if condition_rests_on(cause, condition, steps, known) { cited.has(cause) }
+    if conflict_rests_on(cause, condition, steps, known) { cited.has(cause) }
   }
 
-  require route.is_true(condition, steps), agrees_on(cited, steps, other)
-  claim route.is_true(condition, other)
+  require route.is_conflict(condition, steps), agrees_on(cited, steps, other)
+  claim route.is_conflict(condition, other)
 
   prove every at in 0..steps.size {
     if steps[at].verdict == :ruled_out and agrees_on(known[at], steps, other) {
@@ -65,7 +65,15 @@ pub proof fn causes_settle_a_conflict(
     causes_settle_a_question(questions, steps, known, other, at)
   }
 
-  condition_is_settled(condition, cited, steps, known, other)
+  prove every alternative in condition.alternatives {
+    if route.shows_conflict(alternative, steps) {
+      every test in alternative.tests { route.is_true_in_a_conflict(test, other) }
+    }
+  } by {
+    prove every test in alternative.tests { route.is_true_in_a_conflict(test, other) } by {
+      test_is_settled(test, cited, steps, known, other)
+    }
+  }
 }
 
 // The other route agrees on what's cited, and each earlier question's causes rule it out there too.
@@ -144,6 +152,7 @@ proof fn test_is_settled(test: Test, cited: [Size], steps: [Step], known: [Cause
 
   claim if route.test_is_true(test, steps) { route.test_is_true(test, other) }
   claim if route.test_is_false(test, steps) { route.test_is_false(test, other) }
+  claim if route.is_true_in_a_conflict(test, steps) { route.is_true_in_a_conflict(test, other) }
 
   if test is :comparison(comparison) {
     sum_is_settled(comparison.left, cited, steps, known, other)
@@ -164,6 +173,9 @@ proof fn sum_is_settled(sum: Sum, cited: [Size], steps: [Step], known: [Causes],
       and route.value_of(sum, other) == route.value_of(sum, steps)
       and route.has_a_value(sum, other) == route.has_a_value(sum, steps)
   }
+
+  claim route.value_of(sum, other) >= route.value_of(sum, steps)
+  claim if route.has_an_answer(sum, steps) { route.has_an_answer(sum, other) }
 
   prove every at in sum.questions {
     (if route.was_ruled_out(steps, at) { route.was_ruled_out(other, at) })

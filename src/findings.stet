@@ -100,10 +100,12 @@ pub fn find(census: Questionnaire, sent: [List<Text>], steps: [Step]) -> List<Fi
       }
     }
 
-    if route.condition_verdict(conflict.condition, steps) == :applies {
+    if conflict.condition.alternatives.any(
+      alternative => route.finds_conflict(alternative, steps)
+    ) {
       found.push(Finding {
         problem: :conflict(at),
-        causes: causes.of_condition(conflict.condition, steps, known),
+        causes: causes.of_conflict(conflict.condition, steps, known),
       })
     }
   }
@@ -163,7 +165,7 @@ pub spec fn is_problem(
       and steps[at].verdict == :ruled_out
       and any value in sent[at] { answers.says_something(census.questions[at].kind, value) }
     :conflict(at) =>
-      at < census.conflicts.size and route.is_true(census.conflicts[at].condition, steps)
+      at < census.conflicts.size and route.is_conflict(census.conflicts[at].condition, steps)
   }
 }
 
@@ -189,7 +191,7 @@ spec fn cites_its_causes(
       at < known.size and finding.causes == known[at]
     :conflict(at) => at < census.conflicts.size and every cause: Size {
       finding.causes.has(cause)
-        == causes.condition_rests_on(cause, census.conflicts[at].condition, steps, known)
+        == causes.conflict_rests_on(cause, census.conflicts[at].condition, steps, known)
     }
   }
 }
@@ -211,7 +213,7 @@ spec fn arises_on(census: Questionnaire, steps: [Step], problem: Problem) -> Boo
     :missing(at) | :unclear(at, _) => at < steps.size and steps[at].verdict == :applies
     :contradiction(at) => route.was_ruled_out(steps, at)
     :conflict(at) =>
-      at < census.conflicts.size and route.is_true(census.conflicts[at].condition, steps)
+      at < census.conflicts.size and route.is_conflict(census.conflicts[at].condition, steps)
   }
 }
 

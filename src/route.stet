@@ -73,6 +73,18 @@ pub fn test_verdict(test: Test, route: [Step]) -> Verdict {
   }
 }
 
+// Whether one alternative of a conflict rule holds. Unlike a gate, it may have a sum that isn't
+// known in full.
+pub fn finds_conflict(alternative: Alternative, route: [Step]) -> Bool {
+  proved require alternative.is_before(route.size)
+  claim result == shows_conflict(alternative, route)
+
+  alternative.tests.all(test => {
+    test_verdict(test, route) == :applies
+      or (test is :comparison(comparison) and holds_already(comparison, route))
+  })
+}
+
 fn all_of(verdicts: [Verdict]) -> Verdict {
   if verdicts.has(:ruled_out) { return :ruled_out }
   if verdicts.has(:skipped) { return :skipped }
@@ -86,7 +98,7 @@ fn any_of(verdicts: [Verdict]) -> Verdict {
 }
 
 // What later questions inherit from this one. Its answer may only be used if this is `applies`.
-fn Step.standing(self) -> Verdict {
+pub fn Step.standing(self) -> Verdict {
   if @verdict == :applies and not @answer.is_clear() { :unknown } else { @verdict }
 }
 
@@ -110,6 +122,23 @@ fn comparison_verdict(comparison: Comparison, route: [Step]) -> Verdict {
   if is_all_ruled_out(left, route) or is_all_ruled_out(right, route) { :skipped } else { :applies }
 }
 
+// No amount is negative, so whatever the greater side lacks could only make it greater.
+fn holds_already(comparison: Comparison, route: [Step]) -> Bool {
+  proved require comparison.left.is_before(route.size), comparison.right.is_before(route.size)
+  claim result == is_already_true(comparison, route)
+
+  Comparison { left, operator, right } = comparison
+  if operator is :equal | :unequal { return false }
+
+  greater = if operator is :above | :at_least { left } else { right }
+  lesser = if operator is :above | :at_least { right } else { left }
+  has_standing(greater, route, :applies)
+    and not has_standing(lesser, route, :skipped)
+    and not has_standing(lesser, route, :unknown)
+    and not is_all_ruled_out(lesser, route)
+    and holds(total(left, route), operator, total(right, route))
+}
+
 fn has_standing(sum: Sum, route: [Step], standing: Verdict) -> Bool {
   proved require sum.is_before(route.size)
 
@@ -131,7 +160,8 @@ fn total(sum: Sum, route: [Step]) -> i128 {
     + sum.questions.sum(question => i128(route[question].units_counted()))
 }
 
-// A question that's ruled out adds nothing. The caller has dealt with the skipped and the unknown.
+// Only a clear answer on the route adds anything. So if a question is skipped or unknown, a total
+// is just the least that its sum could be.
 fn Step.units_counted(self) -> Int {
   if @verdict == :applies and @answer is :amount(amount) { amount.units } else { 0 }
 }

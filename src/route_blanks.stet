@@ -15,10 +15,14 @@ pub proof fn only_clear_answers_on_the_route_count(
   }
 
   claim upholds(other, route)
-  claim if is_true(conflict, route) { is_true(conflict, other) }
+  claim if is_conflict(conflict, route) { is_conflict(conflict, other) }
 
   walk_is_upheld(questions, route, other, questions.size)
-  condition_is_upheld(conflict, route, other)
+  prove every test: Test {
+    if is_true_in_a_conflict(test, route) { is_true_in_a_conflict(test, other) }
+  } by {
+    test_is_upheld(test, route, other)
+  }
 }
 
 // Each question that was to be asked or was ruled out still is, and the answers relied on are the
@@ -75,8 +79,9 @@ proof fn test_is_upheld(test: Test, route: [Step], other: [Step]) {
   require upholds(other, route)
   claim if test_is_true(test, route) { test_is_true(test, other) }
   claim if test_is_false(test, route) { test_is_false(test, other) }
+  claim if is_true_in_a_conflict(test, route) { is_true_in_a_conflict(test, other) }
 
-  // A comparison is only decided when both sums are known, and then neither can change.
+  // A sum that's known can't change, and any other can only grow.
   if test is :comparison(comparison) {
     sum_is_upheld(comparison.left, route, other)
     sum_is_upheld(comparison.right, route, other)
@@ -88,4 +93,6 @@ proof fn sum_is_upheld(sum: Sum, route: [Step], other: [Step]) {
   claim if is_known(sum, route) {
     is_known(sum, other) and value_of(sum, other) == value_of(sum, route)
   }
+
+  claim value_of(sum, other) >= value_of(sum, route)
 }

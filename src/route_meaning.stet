@@ -1,4 +1,5 @@
-// Says in plain logic when a question is asked or ruled out. route.stet is proved to agree with it.
+// Says in plain logic when a question is asked or ruled out, and when a conflict rule holds.
+// route.stet is proved to agree with it.
 part of route
 
 // The question was to be asked, and has a clear answer.
@@ -63,6 +64,32 @@ pub spec fn test_is_false(test: Test, route: [Step]) -> Bool {
   }
 }
 
+pub spec fn is_conflict(condition: Condition, route: [Step]) -> Bool {
+  any alternative in condition.alternatives { shows_conflict(alternative, route) }
+}
+
+pub spec fn shows_conflict(alternative: Alternative, route: [Step]) -> Bool {
+  every test in alternative.tests { is_true_in_a_conflict(test, route) }
+}
+
+pub spec fn is_true_in_a_conflict(test: Test, route: [Step]) -> Bool {
+  test_is_true(test, route)
+    or (test is :comparison(comparison) and is_already_true(comparison, route))
+}
+
+// The greater side's clear answers and fixed numbers are enough by themselves.
+spec fn is_already_true(comparison: Comparison, route: [Step]) -> Bool {
+  compares(comparison, route) and match comparison.operator {
+    :above | :at_least => has_an_answer(comparison.left, route)
+      and is_known(comparison.right, route)
+      and has_a_value(comparison.right, route)
+    :below | :at_most => has_an_answer(comparison.right, route)
+      and is_known(comparison.left, route)
+      and has_a_value(comparison.left, route)
+    :equal | :unequal => false
+  }
+}
+
 spec fn is_met(choice: ChoiceTest, answer: Answer) -> Bool {
   choice.is_chosen == (answer is :choices(choices) and choices.has(choice.option))
 }
@@ -72,7 +99,11 @@ pub spec fn is_known(sum: Sum, route: [Step]) -> Bool {
 }
 
 pub spec fn has_a_value(sum: Sum, route: [Step]) -> Bool {
-  sum.questions.is_empty() or any at in sum.questions { is_relied_on(route, at) }
+  sum.questions.is_empty() or has_an_answer(sum, route)
+}
+
+pub spec fn has_an_answer(sum: Sum, route: [Step]) -> Bool {
+  any at in sum.questions { is_relied_on(route, at) }
 }
 
 spec fn compares(comparison: Comparison, route: [Step]) -> Bool {
