@@ -703,3 +703,58 @@ test "a blank still leaves a gate, a != and a lesser side unsettled" with scenar
       """
   })
 }
+
+test "a form whose required id names no farm gets a call" with scenarios {
+  with_tool(() => {
+    expect sheets_for(one_pump, [
+      "id=n/a|acres=40|irrigated=0",
+      "id=—|acres=40|irrigated=0",
+      "id=C|acres=40|irrigated=5|pump=none",
+    ]) == """
+      Dry Creek
+      3 files: 3 checked, 0 set aside.
+      3 farms: 2 to call.
+
+      ========================================================================
+      Farm with no id: 1 point to settle
+      Form: a.form
+
+      [ ] UNCLEAR: the answer doesn't name a farm.
+            Q1 Farm number
+              Answered: "n/a"
+              Expected: text
+          Asked of every farm.
+
+      ========================================================================
+      Farm with no id: 1 point to settle
+      Form: b.form
+
+      [ ] UNCLEAR: the answer doesn't name a farm.
+            Q1 Farm number
+              Answered: "—"
+              Expected: text
+          Asked of every farm.
+
+      ========================================================================
+      Farm C: no call needed
+      Form: c.form
+
+      """
+  })
+}
+
+test "a word for none is a good answer to an optional id" with scenarios {
+  with_tool(() => {
+    census = one_pump.replace("farm id", "farm id optional")
+    expect sheets_for(census, ["id=n/a|acres=40|irrigated=0"]) == """
+      Dry Creek
+      1 file: 1 checked, 0 set aside.
+      1 farm: 0 to call.
+
+      ========================================================================
+      Farm with no id: no call needed
+      Form: a.form
+
+      """
+  })
+}
