@@ -184,3 +184,31 @@ test "a wipe with zero bytes is refused wherever it begins, unless an attachment
     }
   }
 }
+
+test "a required id of text that was asked either names a farm or gets a call, and never both" {
+  census = census_with("text farm id", each("", "ask if wet is yes", "only if wet is yes"))
+  for first in values_of_all_sorts {
+    for second in ["", first, first.upper_ascii(), "-", "F1"] {
+      form = check(census, form_with(["wet=yes", "it={first}", "it={second}"]), roomy)
+      expect form.findings.size == if form.farm_id(census) is none { 1 } else { 0 }
+    }
+  }
+}
+
+test "no other question, and no id that wasn't asked, gets a call for saying nothing" {
+  (kind, gate, wet) = each(
+    ("text", "", ""),
+    ("text contact", "", ""),
+    ("text farm id optional", "", ""),
+    ("text farm id", "ask if wet is yes", "no"),
+    ("text farm id", "only if wet is yes", "no"),
+    ("text farm id", "only if wet is yes", ""),
+  )
+  census = census_with(kind, gate)
+  for value in nothings.filter(nothing => not unicode.trim(nothing).is_empty()) {
+    expect findings_on(census, wet, [value]) == []
+  }
+
+  expect findings_on(census_with("number farm id", ""), "", ["0"]) == []
+  expect findings_on(census_with("one of north, none farm id", ""), "", ["none"]) == []
+}
