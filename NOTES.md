@@ -18,8 +18,6 @@
   that answer. Any other blank leaves the sum unknown, though it may already be too large.
 - **Which form counts when a farm sent two?** Nothing says which is newer, so each is checked by
   itself, and both go on the farm's one sheet. If they disagree, it can still say "no call needed".
-- **Is a word for none an answer to a required text question?** It's taken as one. So an irrigated farm
-  whose pump is "-" isn't called, and nor is one whose id is "n/a".
 - **Is an invisible character a blank?** A zero-width space or a byte-order mark counts as writing. So
   by itself it fills a required text question, and is a conflict in a ruled-out one.
 - **Should more whole forms be accepted?** One is set aside if it begins with a byte-order mark or an
@@ -62,6 +60,8 @@
   isn't a digit.
 - Options match in any case. Field names have to match exactly.
 - The words for none, which README.md lists, count in any case, and with or without a full stop.
+- A word for none is a good answer to a text question, so an irrigated farm whose pump is "-" isn't
+  called. The one exception is a required farm id, as README.md says.
 - A field that the rules don't name is noted once on the sheet, and is no reason to call. A form with
   none of the census's fields is set aside.
 - A form is set aside if it has text before its first boundary or after its last, is shorter than its

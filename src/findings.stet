@@ -123,10 +123,16 @@ fn problem_with(at: Size, question: Question, values: [Text], step: Step) -> Pro
   match (step.verdict, step.answer) {
     (:applies, :blank) if question.is_required => :missing(at)
     (:applies, :unclear(flaw)) => :unclear(at, flaw)
-    (:ruled_out, _) if values.any(value => answers.says_something(question.kind, value)) =>
-      :contradiction(at)
+    (:applies, :words(_))
+      if question.is_farm_id and question.is_required and not says_something(question, values) =>
+        :unclear(at, :names_no_farm)
+    (:ruled_out, _) if says_something(question, values) => :contradiction(at)
     else => none
   }
+}
+
+fn says_something(question: Question, values: [Text]) -> Bool {
+  values.any(value => answers.says_something(question.kind, value))
 }
 
 // Only real problems are reported, each of them once, and none is left out.
@@ -157,8 +163,13 @@ pub spec fn is_problem(
       and steps[at].verdict == :applies
       and steps[at].answer == :blank
       and census.questions[at].is_required
-    :unclear(at, flaw) =>
-      at < steps.size and steps[at].verdict == :applies and steps[at].answer == :unclear(flaw)
+    :unclear(at, flaw) => at < steps.size
+      and steps[at].verdict == :applies
+      and (steps[at].answer == :unclear(flaw)
+        or (flaw == :names_no_farm
+          and at < sent.size
+          and at < census.questions.size
+          and is_an_empty_id(census.questions[at], sent[at], steps[at])))
     :contradiction(at) => at < steps.size
       and at < sent.size
       and at < census.questions.size
@@ -167,6 +178,14 @@ pub spec fn is_problem(
     :conflict(at) =>
       at < census.conflicts.size and route.is_conflict(census.conflicts[at].condition, steps)
   }
+}
+
+// A required farm id has clear text, which says nothing.
+spec fn is_an_empty_id(question: Question, values: [Text], step: Step) -> Bool {
+  question.is_farm_id
+    and question.is_required
+    and step.answer is :words(_)
+    and every value in values { not answers.says_something(question.kind, value) }
 }
 
 pub spec fn cite_their_causes(

@@ -166,6 +166,7 @@ table flaw_text(flaw: Flaw) -> Str {
   :too_high        => "the number is too high"
   :not_an_option   => "the answer isn't one of the options"
   :several_answers => "the form has more than one answer"
+  :names_no_farm   => "the answer doesn't name a farm"
 }
 
 fn expected(kind: Kind) -> Text {
