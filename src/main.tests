@@ -758,3 +758,37 @@ test "a word for none is a good answer to an optional id" with scenarios {
       """
   })
 }
+
+test "an invisible character is a space" with scenarios {
+  with_tool(() => {
+    expect sheets_for(one_pump, [
+      "id=A|acres=40|irrigated=0|pump=\u{200b}",
+      "id=B|acres=\u{feff}40 \u{200b}|irrigated=5|pump= \u{2060}\u{200b} ",
+      "id=C|acres=40|irrigated=0|pump=none\u{200b}",
+    ]) == """
+      Dry Creek
+      3 files: 3 checked, 0 set aside.
+      3 farms: 1 to call.
+
+      ========================================================================
+      Farm B: 1 point to settle
+      Form: b.form
+
+      [ ] MISSING: a required question was left blank.
+            Q4 Which pump?
+              Expected: text
+          Asked because of:
+            Q3 Acres irrigated?
+              Answered: "5"
+
+      ========================================================================
+      Farm A: no call needed
+      Form: a.form
+
+      ========================================================================
+      Farm C: no call needed
+      Form: c.form
+
+      """
+  })
+}
