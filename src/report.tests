@@ -197,3 +197,39 @@ test "two spellings are one answer, and one farm, exactly when they mean the sam
     expect report.totals().farms == if is_same { 1 } else { 3 }
   }
 }
+
+const spaces: List<Text> = [
+  " ",
+  "\t",
+  "\r\n",
+  "\u{a0}",
+  "\u{3000}",
+  "\u{200b}",
+  "\u{2060}",
+  "\u{feff}",
+]
+
+// Reports on two forms that have these values in the question `it`.
+fn report_with(census: Questionnaire, first: [Text], second: [Text]) -> Text {
+  caps = Caps { form_bytes: 10_000, parts: 20, part_bytes: 1000 }
+  var report = Report.new()
+  for at, values in [first, second] {
+    saved = form_with(values.map(value => "it={value}") + ["wet=no"])
+    report.add_checked(census, "{at}", forms.check(census, saved, caps))
+  }
+
+  report.text("")
+}
+
+test "spaces of any sort at either end of a value change nothing that's printed" {
+  kind = each("text", "number", "one of 7, well", "any of 7, well")
+  detail = each("", "optional", "contact", "farm id", "only if wet is yes")
+  census = notation.parse(`census "" question wet "" yes/no question it "" ` + "{kind} {detail}")
+  for value in ["", "7", "0", "Well", "None.", "—", "0 acres", "x".repeat(160)] {
+    plain = report_with(census, [value], [value])
+    for space in spaces + [spaces.join(""), spaces.reversed().join("")] {
+      expect report_with(census, [space + value], [value + space]) == plain
+      expect report_with(census, [value], [space + value + space, value, space]) == plain
+    }
+  }
+}
