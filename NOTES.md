@@ -18,8 +18,6 @@
   that answer. Any other blank leaves the sum unknown, though it may already be too large.
 - **Which form counts when a farm sent two?** Nothing says which is newer, so each is checked by
   itself, and both go on the farm's one sheet. If they disagree, it can still say "no call needed".
-- **Is an invisible character a blank?** A zero-width space or a byte-order mark counts as writing. So
-  by itself it fills a required text question, and is a conflict in a ruled-out one.
 - **Should more whole forms be accepted?** One is set aside if it begins with a byte-order mark or an
   empty line, if its HTTP Content-Type is folded over two lines, or if an answer or an attachment has a
   line that begins "Content-Disposition:". The last is how a lost boundary is noticed.
@@ -43,8 +41,11 @@
 9. What's written in a ruled-out question never steers the route or enters a sum.
 10. A form wiped with zero bytes, from inside any field but an attachment, is never checked as whole.
 11. A conflict rule is only reported if it would still hold whatever filled the blanks.
+12. Spaces at either end of a value never change a sheet.
 
 ## Other rules
+- The spaces are Unicode's white space, and the invisible U+200B, U+2060 and U+FEFF. They're dropped
+  from both ends of a value, wherever it's read or quoted.
 - A field that's absent, empty or only spaces is blank. So is a group of boxes with none ticked.
 - A number may have up to six decimal places, and commas between thousands. It can't be negative or
   over about nine trillion. Anything else, such as "1,5" or "12 acres", is unclear.

@@ -33,15 +33,23 @@ const words_for_nothing: List<Text> = [
 // Whether the answer can be relied on to choose a route or to find a conflict.
 pub fn Answer.is_clear(self) -> Bool { self is not (:blank | :unclear(_)) }
 
+// Returns a value without the spaces at either end, of which some can't be seen.
+pub fn trim(value: Str) -> Str { unicode.trim_where(value, is_space) }
+
+// Besides white space, there's the zero-width space, the word joiner and the byte-order mark.
+fn is_space(char: Char) -> Bool {
+  char.is_space() or char is '\u{200b}' | '\u{2060}' | '\u{feff}'
+}
+
 // Whether a value says that the farm has some of what the question asks about. It goes by what was
 // written, since "12 acres" says so even though it can't be read as an answer.
 pub fn says_something(kind: Kind, value: Str) -> Bool {
   // Neither a blank nor a zero says anything, and any other digit always does.
-  claim if unicode.trim(value).is_empty() { not result }
-  claim if kind is :number(_) and is_written_as_zero(unicode.trim(value)) { not result }
-  claim if any char in unicode.trim(value).chars { char is '1'..='9' } { result }
+  claim if trim(value).is_empty() { not result }
+  claim if kind is :number(_) and is_written_as_zero(trim(value)) { not result }
+  claim if any char in trim(value).chars { char is '1'..='9' } { result }
 
-  words = unicode.trim(value)
+  words = trim(value)
   if words.is_empty() or words_for_nothing.has(words.trim_suffix(".").lower_ascii()) {
     return false
   }
@@ -61,22 +69,18 @@ spec fn is_written_as_zero(words: Str) -> Bool {
 
 // Returns the values that were sent, trimmed, without the empty ones and the repeats.
 pub fn filled_in(sent: [Text]) -> List<Text> {
-  claim result.is_empty() == sent.all(value => unicode.trim(value).is_empty())
+  claim result.is_empty() == sent.all(value => trim(value).is_empty())
   claim every words in result { was_written(sent, words) }
-  claim every value in sent {
-    unicode.trim(value).is_empty() or result.has(unicode.trim(value))
-  }
+  claim every value in sent { trim(value).is_empty() or result.has(trim(value)) }
 
   claim result.all_distinct(words => words)
 
   var values = Set<Text>()
   for at, value in sent {
     invariant every words in values { was_written(sent, words) }
-    invariant every earlier in sent[..at] {
-      unicode.trim(earlier).is_empty() or values.has(unicode.trim(earlier))
-    }
+    invariant every earlier in sent[..at] { trim(earlier).is_empty() or values.has(trim(earlier)) }
 
-    trimmed = unicode.trim(value)
+    trimmed = trim(value)
     if not trimmed.is_empty() { _ = values.add(trimmed) }
   }
 
@@ -94,7 +98,7 @@ pub fn meaning(kind: Kind, value: Str) -> Meaning {
 // Reads all the values that a form has for one question. Ticked boxes each send their own.
 pub fn interpret(kind: Kind, sent: [Text]) -> Answer {
   // An answer is blank exactly when nothing but spaces was sent.
-  claim (result == :blank) == sent.all(value => unicode.trim(value).is_empty())
+  claim (result == :blank) == sent.all(value => trim(value).is_empty())
 
   // A clear number is the one that was written, and is in its question's range. Any such number is
   // clear.

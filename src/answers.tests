@@ -6,7 +6,17 @@ const crops: Kind = :any_of(["maize", "wheat", "none"])
 test "nothing, or only spaces, is a blank of any kind" {
   kind = each(Kind.text, acres, yes_or_no, crops)
   expect interpret(kind, []) == :blank
-  expect interpret(kind, ["", " \t\r\n", "\u{a0}"]) == :blank
+  expect interpret(kind, ["", " \t\r\n", "\u{a0}", "\u{200b} \u{2060}\u{feff}"]) == :blank
+}
+
+test "only white space and three invisible characters are trimmed, and only from the ends" {
+  for code in 0..=0xffff {
+    char = Char.of(u32(code)) else continue
+    padded = "{char}a{char}b{char}"
+    is_trimmed = unicode.trim("{char}").is_empty() or code is 0x200b | 0x2060 | 0xfeff
+    expect trim(padded) == if is_trimmed { "a{char}b" } else { padded }
+    expect trim("{char}").is_empty() == is_trimmed
+  }
 }
 
 test "numbers are read exactly" {

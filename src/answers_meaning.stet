@@ -3,7 +3,7 @@ part of answers
 
 // One of the values is these words, apart from spaces around them.
 pub spec fn was_written(sent: [Text], words: Str) -> Bool {
-  not words.is_empty() and any value in sent { unicode.trim(value) == words }
+  not words.is_empty() and any value in sent { trim(value) == words }
 }
 
 // Any other value is a blank or a repeat, perhaps in another case.

@@ -1,5 +1,4 @@
 // Checks one saved form against the questionnaire.
-import unicode
 import ./answers { Meaning }
 import ./causes { Causes }
 import ./findings { Finding }
@@ -44,7 +43,7 @@ pub fn check(census: Questionnaire, saved: [u8], caps: Caps) -> CheckedForm {
       (any finding in result.findings { finding.problem == :missing(at) })
         == (question.is_required
           and route.is_asked(question, result.steps[..at])
-          and every value in result.sent[at] { unicode.trim(value).is_empty() })
+          and every value in result.sent[at] { answers.trim(value).is_empty() })
     }
   }
 
@@ -56,7 +55,7 @@ pub fn check(census: Questionnaire, saved: [u8], caps: Caps) -> CheckedForm {
     findings.is_problem(census, sent, steps, :missing(at))
       == (question.is_required
         and route.is_asked(question, steps[..at])
-        and every value in sent[at] { unicode.trim(value).is_empty() })
+        and every value in sent[at] { answers.trim(value).is_empty() })
   }
 
   CheckedForm { sent, steps, findings: found, unknown_fields }

@@ -205,7 +205,7 @@ test "no other question, and no id that wasn't asked, gets a call for saying not
     ("text farm id", "only if wet is yes", ""),
   )
   census = census_with(kind, gate)
-  for value in nothings.filter(nothing => not unicode.trim(nothing).is_empty()) {
+  for value in nothings.filter(nothing => not answers.trim(nothing).is_empty()) {
     expect findings_on(census, wet, [value]) == []
   }
 

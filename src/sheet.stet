@@ -152,7 +152,7 @@ fn notes(form: CheckedForm) -> Text {
 
 // Returns the farmer's own words, or none for a blank.
 fn written(sent: [Text]) -> Text? {
-  claim (result is none) == sent.all(value => unicode.trim(value).is_empty())
+  claim (result is none) == sent.all(value => answers.trim(value).is_empty())
   claim if result is some(words) { words == listed(answers.filled_in(sent)) }
 
   values = answers.filled_in(sent)
