@@ -792,3 +792,46 @@ test "an invisible character is a space" with scenarios {
       """
   })
 }
+
+test "a byte-order mark, empty lines or a folded header don't get a form set aside" with scenarios {
+  with_tool(() => {
+    write_file("census.rules", one_pump)
+    for (id, start) in [
+      ("A", "\u{feff}"),
+      ("B", "\r\n\r\n"),
+      ("C", "Content-Type: multipart/form-data;\r\n boundary=XyZ\r\n\r\n"),
+      ("D", "\u{feff}\nContent-Type: multipart/form-data;\r\n\tboundary=XyZ\r\n\r\n"),
+      ("E", "\u{feff}\r\n40\r\n"),
+    ] {
+      write_file("sent/{id.lower_ascii()}.form", start + form_of("id={id} acres=40 irrigated=0"))
+    }
+
+    run = run_command("census.rules sent")
+    expect run.stdout == """
+      Dry Creek
+      5 files: 4 checked, 1 set aside.
+      4 farms: 0 to call.
+
+      SET ASIDE, AND NOT CHECKED
+        e.form: it isn't a saved form
+
+      ========================================================================
+      Farm A: no call needed
+      Form: a.form
+
+      ========================================================================
+      Farm B: no call needed
+      Form: b.form
+
+      ========================================================================
+      Farm C: no call needed
+      Form: c.form
+
+      ========================================================================
+      Farm D: no call needed
+      Form: d.form
+
+      """
+    expect run.exit_code == 1
+  })
+}
