@@ -130,3 +130,32 @@ test "a form that has lost or repeated a boundary or a header is refused" {
     }
   }
 }
+
+// Each _ is a place where a header may be folded.
+const foldable =
+  "Content-Type:_multipart/form-data;_boundary=XyZ\r\nAccept: a,_b\r\nContent-Length:_"
+
+test "a form reads the same however its file begins and its HTTP headers are folded" {
+  start = each("", "\u{feff}") + each("", "\n", "\r\n", "\r\n\n\r\n")
+  line_end = each("\r\n", "\n")
+  body = whole.replace("\r\n", line_end)
+  expect pairs_in(start + body) == "acres=12 wet= pump=diesel"
+
+  gap = each(" ", "\r\n ", "\r\n\t", " \r\n \t ", "\r\n \r\n ")
+  head = (each("", "POST / HTTP/1.1\r\n") + foldable.replace("_", gap)).replace("\r\n", line_end)
+  rest = line_end + each("", " ") + line_end + body
+  expect pairs_in("{start}{head}{body.size}{rest}") == "acres=12 wet= pump=diesel"
+  expect open("{start}{head}{body.size + 1}{rest}", roomy) fails Refusal.cut_short
+}
+
+test "what's passed over at the start counts toward a form's size" {
+  saved = "\u{feff}\r\n{whole}"
+  expect open(saved, Caps { ..roomy, form_bytes: saved.size }).size == 3
+  expect open(saved, Caps { ..roomy, form_bytes: saved.size - 1 }) fails Refusal.too_large(_)
+}
+
+test "nothing else is passed over at the start" {
+  start = each("\u{feff}\u{feff}", "\n\u{feff}", " \r\n", "\n\t\n", "\r", " ", "\u{200b}", "\n40\n")
+  expect open(start + whole, roomy) fails Refusal.not_a_form
+  expect open(" \r\n{headers}\r\n{whole}", roomy) fails Refusal.not_a_form
+}
