@@ -18,9 +18,8 @@
   that answer. Any other blank leaves the sum unknown, though it may already be too large.
 - **Which form counts when a farm sent two?** Nothing says which is newer, so each is checked by
   itself, and both go on the farm's one sheet. If they disagree, it can still say "no call needed".
-- **Should more whole forms be accepted?** One is set aside if it begins with a byte-order mark or an
-  empty line, if its HTTP Content-Type is folded over two lines, or if an answer or an attachment has a
-  line that begins "Content-Disposition:". The last is how a lost boundary is noticed.
+- **Should more whole forms be accepted?** One is set aside if an answer or an attachment has a line
+  that begins "Content-Disposition:", since that's how a lost boundary is noticed.
 - **Should a sheet's length be limited?** Only the caps limit it, so that nothing a point rests on is
   hidden. A hostile form can print a line of over 100 KB, by many values or by combining marks.
 
@@ -65,7 +64,11 @@
   called. The one exception is a required farm id, as README.md says.
 - A field that the rules don't name is noted once on the sheet, and is no reason to call. A form with
   none of the census's fields is set aside.
-- A form is set aside if it has text before its first boundary or after its last, is shorter than its
+- One byte-order mark and then any empty lines are passed over at the start of a file, though they
+  count toward its size. A line of spaces isn't empty there.
+- An HTTP header goes on in the following lines that begin with a space or a tab. But a line of only
+  spaces just before the first boundary ends the headers.
+- A form is set aside if it has other text before its first boundary or after its last, is shorter than its
   Content-Length, or has a part with no name, in base64 or with a header that isn't UTF-8. So is one
   with a zero byte in its HTTP headers, or with a line in any part's content that begins
   "Content-Disposition:", which looks like a lost boundary.

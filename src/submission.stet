@@ -37,7 +37,7 @@ pub fn open(saved: [u8], caps: Caps) -> List<Part> {
 
   if saved.size > caps.form_bytes { fail Refusal.too_large(caps.form_bytes) }
 
-  body = find_body(saved)
+  body = find_body(skip_to_start(saved))
   parts = split_within(body, caps)
   if parts.any(part => part.name.is_empty()) { fail Refusal.unnamed_part }
   if not parts.all(part => is_plain(part.encoding)) { fail Refusal.unknown_encoding }
@@ -48,6 +48,14 @@ pub fn open(saved: [u8], caps: Caps) -> List<Part> {
   parts
 }
 
+// Passes over the byte-order mark and the empty lines that an editor may put first.
+fn skip_to_start(saved: [u8]) -> [u8] {
+  var rest = saved.strip_prefix("\u{feff}") else saved
+  loop {
+    rest = rest.strip_prefix("\r\n") else rest.strip_prefix("\n") else return rest
+  }
+}
+
 type Body { headers: [u8], content: [u8], boundary: List<u8> }
 
 fn find_body(saved: [u8]) -> Body {
@@ -56,23 +64,33 @@ fn find_body(saved: [u8]) -> Body {
   }
 
   (headers, content) = cut_headers(saved) else fail Refusal.not_a_form
-  content_type = header(headers, "Content-Type") else fail Refusal.not_a_form
+  unfolded = unfold(headers)
+  content_type = header(unfolded, "Content-Type") else fail Refusal.not_a_form
   boundary = Splitter.boundary(content_type) catch e { fail Refusal.malformed(e.message) }
-  if header(headers, "Content-Length")?.to_int() is some(length) and content.size < length {
+  if header(unfolded, "Content-Length")?.to_int() is some(length) and content.size < length {
     fail Refusal.cut_short
   }
 
   Body { headers, content, boundary }
 }
 
-// Returns what comes before the first empty line, and what comes after it.
+// Returns what comes before the first empty line, and what comes after it. A line of spaces will do
+// for one, unless it's part of a folded header.
 fn cut_headers(saved: [u8]) -> ([u8], [u8])? {
   var rest = saved
   loop {
     (line, some(after)) = rest.cut('\n') else return none
-    if line.trim().is_empty() { return (saved[..saved.size - rest.size], after) }
+    before = saved[..saved.size - rest.size]
+    is_folded =
+      line.first() is some(' ' | '\t') and not before.is_empty() and not after.starts_with("--")
+    if line.trim().is_empty() and not is_folded { return (before, after) }
     rest = after
   }
+}
+
+// A header goes on in the following lines that begin with a space or a tab.
+fn unfold(headers: [u8]) -> List<u8> {
+  headers.replace("\r\n", "\n").replace("\n ", " ").replace("\n\t", " ")
 }
 
 fn header(headers: [u8], name: Str) -> [u8]? {
