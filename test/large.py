@@ -42,3 +42,13 @@ assert run.stdout.splitlines()[1:8] == [
     "  over-parts: oversized: it has more than 1,000 parts",
     "  over-size: oversized: it has more than 1,000,000 bytes",
 ], run.stdout[:1000]
+
+# Forms of about the largest size, that are nearly all spaces, empty lines or one folded header.
+os.mkdir("padded")
+dry = form([("id", "F"), ("acres", 0)])
+save("padded/empty-lines", "\ufeff" + "\n" * (1_000_000 - 3 - len(dry)) + dry)
+save("padded/folded", "Content-Type: multipart/form-data;" + "\n " * 499_000 + "boundary=b\n\n" + dry)
+save("padded/invisible", form([("id", "F"), ("acres", 0)] + [("pump", "\u200b " * 24_900)] * 10))
+run = subprocess.run([os.environ["PROGRAM"], "rules", "padded"], capture_output=True, text=True)
+assert run.returncode == 0, run.stdout[:1000]
+assert run.stdout.splitlines()[1:3] == ["3 files: 3 checked, 0 set aside.", "1 farm: 0 to call."]
