@@ -1,27 +1,9 @@
 # Notes
 
 ## Open questions
-- **Is an answer to a skipped question worth a call?** The spec wants the pump on a farm with no
-  irrigated land caught, and also wants nobody called about a question they were rightly told to
-  skip. So the rules say which kind of skip each one is. After `ask if`, whatever was written is
-  ignored. After `only if`, a value that says something contradicts the earlier answer, and the call
-  is about that contradiction. So a farmer who writes "skip" there is called, though one who leaves a
-  blank or writes 0 or "none" isn't. If a question has both kinds and both fail, the `only if` wins,
-  so a farmer can be called about a page that `ask if` spared them.
-- **Should a comparison on a ruled-out number find a conflict?** Say a dry farm has no pump, so its
-  `hp` is ruled out. An answer under `only if hp >= 5` is a conflict, but one under `only if hp < 5` is
-  ignored, and `conflict ... if used > hp` never holds. Catching the second would also call a farmer
-  with no wheat for answering a question under `only if wheat = 0`. Reading `hp` as 0 would catch the
-  third, but would ask a dry farm about its small pump.
-- **What does a crop that isn't grown add to a total?** A question that an `only if` has ruled out
-  is left out of a sum, because the farmer's earlier answer says there is none, and the sheet shows
-  that answer. Any other blank leaves the sum unknown, though it may already be too large.
-- **Which form counts when a farm sent two?** Nothing says which is newer, so each is checked by
-  itself, and both go on the farm's one sheet. If they disagree, it can still say "no call needed".
-- **Should more whole forms be accepted?** One is set aside if an answer or an attachment has a line
-  that begins "Content-Disposition:", since that's how a lost boundary is noticed.
-- **Should a sheet's length be limited?** Only the caps limit it, so that nothing a point rests on is
-  hidden. A hostile form can print a line of over 100 KB, by many values or by combining marks.
+- **Should a required farm id that isn't text get a call when it says nothing?** It doesn't. So a 0 in
+  an id that's a number still prints "Farm with no id: no call needed". Declaring it `from 1` gets the
+  call.
 
 ## Rules that must always hold
 1. Nobody is called about a question they were rightly told to skip. The one thing reported there
@@ -55,23 +37,19 @@
   case.
 - A ruled-out question gets at most one point, which is a conflict that quotes what was written. It's
   never reported as unclear.
-- A conflict rule that a blank leaves unsettled gets no point or note.
 - A digit of any script, such as the １ in "１0", keeps a value from counting as 0. The ² in "0 m²"
   isn't a digit.
 - Options match in any case. Field names have to match exactly.
 - The words for none, which README.md lists, count in any case, and with or without a full stop.
-- A word for none is a good answer to a text question, so an irrigated farm whose pump is "-" isn't
-  called. The one exception is a required farm id, as README.md says.
 - A field that the rules don't name is noted once on the sheet, and is no reason to call. A form with
   none of the census's fields is set aside.
 - One byte-order mark and then any empty lines are passed over at the start of a file, though they
   count toward its size. A line of spaces isn't empty there.
 - An HTTP header goes on in the following lines that begin with a space or a tab. But a line of only
   spaces just before the first boundary ends the headers.
-- A form is set aside if it has other text before its first boundary or after its last, is shorter than its
-  Content-Length, or has a part with no name, in base64 or with a header that isn't UTF-8. So is one
-  with a zero byte in its HTTP headers, or with a line in any part's content that begins
-  "Content-Disposition:", which looks like a lost boundary.
+- A form is set aside if it has other text before its first boundary or after its last, is shorter than
+  its Content-Length, has a zero byte in its HTTP headers, or has a part with no name, in base64 or with
+  a header that isn't UTF-8.
 - A form is also set aside if a field isn't UTF-8 or has a zero byte, unless that field is an
   attachment: one that the rules don't name, and whose header gives a file name that isn't empty.
 - Subfolders, links and unreadable files are listed as set aside. No file is moved or changed.
@@ -83,3 +61,22 @@
 - Sheets that need a call come first, and otherwise they're in the order of their files' names.
 - A sheet shows every value of an answer that it quotes, and up to 160 columns of each, on one line,
   with control characters replaced. A file's name is never shortened.
+
+### Settled by the owner
+- The rules say which kind of skip each one is. After `ask if`, whatever was written is ignored. After
+  `only if`, a value that says something contradicts the earlier answer, so a farmer who writes "skip"
+  there is called. If both kinds fail, the `only if` wins, even on a page that `ask if` spared them.
+- Where `hp` is ruled out, an answer under `only if hp >= 5` is a conflict, one under `only if hp < 5`
+  is ignored, and `conflict ... if used > hp` never holds.
+- A question that an `only if` has ruled out is left out of a sum, and the sheet shows the answer that
+  ruled it out. Any other blank leaves the sum unknown, though it may already be too large.
+- A conflict rule that a blank leaves unsettled gets no point or note.
+- A word for none is a good answer to a text question, so an irrigated farm whose pump is "-" isn't
+  called. The one exception is a required farm id, as README.md says.
+- When a farm sent two forms, each is checked by itself, and both go on its one sheet. If they disagree,
+  it can still say "no call needed".
+- A form is set aside if an answer or an attachment has a line that begins "Content-Disposition:", since
+  that's how a lost boundary is noticed.
+- Only the caps limit a sheet's length, so that nothing a point rests on is hidden. A hostile form can
+  print a line of over 100 KB, by many values or by combining marks.
+- A crash in the splitter ends the run with no sheets.
