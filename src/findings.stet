@@ -64,6 +64,7 @@ pub fn find(census: Questionnaire, sent: [List<Text>], steps: [Step]) -> List<Fi
       question_of(finding.problem) is some(earlier) and earlier < at
     }
 
+    // Only real problems have been found.
     invariant every finding in found {
       is_problem(census, sent, steps, finding.problem)
         and cites_its_causes(census, steps, known, finding)
@@ -83,6 +84,7 @@ pub fn find(census: Questionnaire, sent: [List<Text>], steps: [Step]) -> List<Fi
   }
 
   for at, conflict in census.conflicts {
+    // No problem is found twice.
     invariant found.all_distinct(finding => finding.problem)
     invariant every finding in found {
       if finding.problem is :conflict(earlier) { earlier < at }
@@ -93,6 +95,7 @@ pub fn find(census: Questionnaire, sent: [List<Text>], steps: [Step]) -> List<Fi
         and cites_its_causes(census, steps, known, finding)
     }
 
+    // Only the later conflict rules are still to be found.
     invariant every problem: Problem {
       if is_problem(census, sent, steps, problem)
           and (if problem is :conflict(earlier) { earlier < at }) {
