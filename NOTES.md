@@ -1,9 +1,8 @@
 # Notes
 
 ## Open questions
-- **Should a required farm id that isn't text get a call when it says nothing?** It doesn't. So a 0 in
-  an id that's a number still prints "Farm with no id: no call needed". Declaring it `from 1` gets the
-  call.
+- **Should the caps apply to a change?** They don't, since they guard the reading of a saved file. So a
+  change of over 100,000 bytes is checked, where a farmer who sent it would have had the form set aside.
 
 ## Rules that must always hold
 1. Nobody is called about a question they were rightly told to skip. The one thing reported there
@@ -16,13 +15,17 @@
 5. A damaged or oversized form is never checked as if it were whole.
 6. Every file in the folder is either checked or listed as set aside, and a bad one doesn't stop
    the rest.
-7. On a ruled-out question, the farmer is called exactly when something written there says something.
+7. On a ruled-out question, the farmer is called exactly when something written there says something,
+   unless that point is closed.
 8. Nothing written in a question that `ask if` skipped, or whose route is unknown, leads to a call.
    What's written in a skipped one changes nothing on a sheet.
 9. What's written in a ruled-out question never steers the route or enters a sum.
 10. A form wiped with zero bytes, from inside any field but an attachment, is never checked as whole.
 11. A conflict rule is only reported if it would still hold whatever filled the blanks.
 12. Spaces at either end of a value never change a sheet.
+13. A form with changes has exactly the points that it would have if the farmer had written those answers.
+14. A point is only closed by accepting that very point. If what it quotes has changed since, it's open.
+15. No row of the log of calls gets a set-aside form checked, or touches another form's answers or points.
 
 ## Other rules
 - The spaces are Unicode's white space, and the invisible U+200B, U+2060 and U+FEFF. They're dropped
@@ -62,6 +65,22 @@
 - A sheet shows every value of an answer that it quotes, and up to 160 columns of each, on one line,
   with control characters replaced. A file's name is never shortened.
 
+### The log of calls
+- A file's name, an action and a question have to match exactly, so `Change`, `q7` and `Q07` stop the run.
+- The CSV is strict. A quote inside an unquoted cell, a space outside a cell's quotes, or a CR with no LF
+  stops the run. A line break inside quotes doesn't begin a row.
+- Every row is checked for mistakes, even one whose form is absent or set aside.
+- An empty cell before the last one counts as a cell. It's a blank value in a change, and one reason too
+  many in an accept.
+- A conflict rule's message is trimmed as a cell is, or one with a space at its end could never be given.
+  If a message is also a question's number, the cell means the question.
+- Accepting a question closes that question's own point, and no conflict rule that cites it.
+- A point's values are compared as the sheet lists them: trimmed, in order, and without blanks or
+  repeats. So 15 to 15.0, or "well, canal" to "canal, well", opens it again. Changing back closes it.
+- An accept whose point has since changed or gone was still used, and isn't listed on the cover.
+- A change is listed even if it gives the value that was there. If every changed question ends up
+  skipped, there's no "Changed by phone" heading.
+
 ### Settled by the owner
 - The rules say which kind of skip each one is. After `ask if`, whatever was written is ignored. After
   `only if`, a value that says something contradicts the earlier answer, so a farmer who writes "skip"
@@ -72,7 +91,8 @@
   ruled it out. Any other blank leaves the sum unknown, though it may already be too large.
 - A conflict rule that a blank leaves unsettled gets no point or note.
 - A word for none is a good answer to a text question, so an irrigated farm whose pump is "-" isn't
-  called. The one exception is a required farm id, as README.md says.
+  called. A required farm id is the exception: whatever its kind, a clear answer that says nothing gets
+  a call.
 - When a farm sent two forms, each is checked by itself, and both go on its one sheet. If they disagree,
   it can still say "no call needed".
 - A form is set aside if an answer or an attachment has a line that begins "Content-Disposition:", since
