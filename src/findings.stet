@@ -126,7 +126,7 @@ fn problem_with(at: Size, question: Question, values: [Text], step: Step) -> Pro
   match (step.verdict, step.answer) {
     (:applies, :blank) if question.is_required => :missing(at)
     (:applies, :unclear(flaw)) => :unclear(at, flaw)
-    (:applies, :words(_))
+    (:applies, :words(_) | :amount(_) | :choices(_))
       if question.is_farm_id and question.is_required and not says_something(question, values) =>
         :unclear(at, :names_no_farm)
     (:ruled_out, _) if says_something(question, values) => :contradiction(at)
@@ -183,11 +183,11 @@ pub spec fn is_problem(
   }
 }
 
-// A required farm id has clear text, which says nothing.
+// A required farm id has a clear answer, which says nothing.
 spec fn is_an_empty_id(question: Question, values: [Text], step: Step) -> Bool {
   question.is_farm_id
     and question.is_required
-    and step.answer is :words(_)
+    and step.answer.is_clear()
     and every value in values { not answers.says_something(question.kind, value) }
 }
 

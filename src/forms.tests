@@ -185,8 +185,8 @@ test "a wipe with zero bytes is refused wherever it begins, unless an attachment
   }
 }
 
-test "a required id of text that was asked either names a farm or gets a call, and never both" {
-  census = census_with("text farm id", each("", "ask if wet is yes", "only if wet is yes"))
+test "a required id that was asked either names a farm or gets a call, and never both" {
+  census = census_with("{each(kinds)} farm id", each("", "ask if wet is yes", "only if wet is yes"))
   for first in values_of_all_sorts {
     for second in ["", first, first.upper_ascii(), "-", "F1"] {
       form = check(census, form_with(["wet=yes", "it={first}", "it={second}"]), roomy)
@@ -209,6 +209,18 @@ test "no other question, and no id that wasn't asked, gets a call for saying not
     expect findings_on(census, wet, [value]) == []
   }
 
-  expect findings_on(census_with("number farm id", ""), "", ["0"]) == []
-  expect findings_on(census_with("one of north, none farm id", ""), "", ["none"]) == []
+  expect findings_on(census_with("number farm id optional", ""), "", ["0"]) == []
+  expect findings_on(census_with("one of north, none", ""), "", ["none"]) == []
+}
+
+test "a required id of any kind whose clear answer says nothing doesn't name a farm" {
+  (kind, value) = each(
+    ("number", "0"),
+    ("whole number", "00"),
+    ("yes/no", "No"),
+    ("one of north, none", "none"),
+    ("any of north, none", "none"),
+  )
+  expect findings_on(census_with("{kind} farm id", ""), "", [value])
+    == [Finding { problem: :unclear(1, :names_no_farm), causes: [] }]
 }

@@ -743,6 +743,36 @@ test "a form whose required id names no farm gets a call" with scenarios {
   })
 }
 
+test "a form whose required id is the number 0 gets a call" with scenarios {
+  with_tool(() => {
+    census = """
+      census "Crop Census"
+      question farm "Farm number" whole number farm id
+      question acres "Acres under crops?" number
+      """
+    expect sheets_for(census, ["farm=0|acres=20", "farm=7|acres=20"]) == """
+      Crop Census
+      2 files: 2 checked, 0 set aside.
+      2 farms: 1 to call.
+
+      ========================================================================
+      Farm with no id: 1 point to settle
+      Form: a.form
+
+      [ ] UNCLEAR: the answer doesn't name a farm.
+            Q1 Farm number
+              Answered: "0"
+              Expected: a whole number from 0 up
+          Asked of every farm.
+
+      ========================================================================
+      Farm 7: no call needed
+      Form: b.form
+
+      """
+  })
+}
+
 test "a word for none is a good answer to an optional id" with scenarios {
   with_tool(() => {
     census = one_pump.replace("farm id", "farm id optional")
