@@ -1,0 +1,92 @@
+// Reads the log of what the clerks' calls settled, which README.md describes.
+import csv
+import ./answers
+import ./questionnaire { Questionnaire }
+
+// One row of the log. Rows are numbered from 1, as a spreadsheet shows them.
+pub data Call { row: Size, file_name: Text, action: Action }
+
+// A question is named by its position in the questionnaire.
+pub type Action =
+  | change(question: Size, values: List<Text>)
+  | accept(subject: Subject, reason: Text)
+
+pub type Subject = question(Size) | conflict(message: Text)
+
+pub data BadRow { row: Size, mistake: Mistake }
+
+pub type Mistake =
+  | not_text
+  | not_csv(csv.ErrorKind)
+  | no_file_name
+  | unknown_action(Text)
+  | unknown_question(Text)
+  | unknown_subject(Text)
+  | not_one_reason
+
+// Returns the rows that aren't empty, in order. Fails with the first row that has a mistake.
+pub fn parse(census: Questionnaire, log: [u8]) -> List<Call> {
+  text = as_text(log)
+  var reader = csv.reader_with_blank_lines(text.trim_prefix("\u{feff}"), ',')
+  var calls = List<Call>(), row: Size = 1
+  while reader.next() catch e { fail BadRow { row, mistake: :not_csv(e.kind) } } {
+    cells = trimmed(reader.row)
+    if not cells.is_empty() {
+      calls.push(call_in(census, row, cells) catch mistake { fail BadRow { row, mistake } })
+    }
+
+    row += 1
+  }
+
+  calls
+}
+
+// A zero byte marks where the log stops being UTF-8, so that the error can name that row, or an
+// earlier one that has some other mistake.
+fn as_text(log: [u8]) -> Text {
+  at = log.find_invalid_utf8() else return log.utf8_lossy()
+  concat([log[..at], "\u{0}", log[at..]]).utf8_lossy()
+}
+
+// Trims each cell, and drops the empty ones at the end.
+fn trimmed(row: [Text]) -> List<Text> {
+  last = row.find_last_where(cell => not answers.trim(cell).is_empty()) else return []
+  row[..last + 1].map(cell => "{answers.trim(cell)}")
+}
+
+fn call_in(census: Questionnaire, row: Size, cells: [Text]) -> Call {
+  if cells.any(cell => cell.has(0)) { fail Mistake.not_text }
+  [file_name, ..] = cells else fail Mistake.no_file_name
+  if file_name.is_empty() { fail Mistake.no_file_name }
+
+  verb: Str = cells.get(1) else ""
+  target: Str = cells.get(2) else ""
+  rest = cells[min(3, cells.size)..]
+  action: Action = match verb {
+    "change" => {
+      at = question_numbered(census, target) else fail Mistake.unknown_question(target)
+      :change(at, rest)
+    }
+    "accept" => {
+      subject = subject_named(census, target) else fail Mistake.unknown_subject(target)
+      [reason] = rest else fail Mistake.not_one_reason
+      :accept(subject, reason)
+    }
+    else => fail Mistake.unknown_action(verb)
+  }
+
+  Call { row, file_name, action }
+}
+
+// Returns the position of the question that a sheet numbers in just this way, such as Q7.
+fn question_numbered(census: Questionnaire, cell: Str) -> Size? {
+  number = try (try cell.strip_prefix("Q")).to_int()
+  if 1 <= number <= census.questions.size and cell == "Q{number}" { number - 1 } else { none }
+}
+
+fn subject_named(census: Questionnaire, cell: Str) -> Subject? {
+  if question_numbered(census, cell) is some(at) { return :question(at) }
+
+  is_message = census.conflicts.any(conflict => answers.trim(conflict.message) == cell)
+  if is_message { :conflict(cell) } else { none }
+}
