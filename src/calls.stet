@@ -13,6 +13,11 @@ pub type Action =
 
 pub type Subject = question(Size) | conflict(message: Text)
 
+// The question that it changes is in the census.
+pub spec fn Call.fits(self, census: Questionnaire) -> Bool {
+  if @action is :change(at, _) { at < census.questions.size }
+}
+
 pub data BadRow { row: Size, mistake: Mistake }
 
 pub type Mistake =
@@ -26,6 +31,10 @@ pub type Mistake =
 
 // Returns the rows that aren't empty, in order. Fails with the first row that has a mistake.
 pub fn parse(census: Questionnaire, log: [u8]) -> List<Call> {
+  claim if succeeds {
+    every call in result { call.fits(census) }
+  }
+
   text = as_text(log)
   var reader = csv.reader_with_blank_lines(text.trim_prefix("\u{feff}"), ',')
   var calls = List<Call>(), row: Size = 1

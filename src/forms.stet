@@ -7,12 +7,14 @@ import ./route { Step }
 import ./splitter { Part }
 import ./submission { Caps, Refusal }
 
-// `sent` and `steps` have an item for each question.
+// `sent` and `steps` have an item for each question. If a call has changed a question, `sent` has
+// its new values, and `replaced` has those of the saved form.
 pub data CheckedForm {
   sent: List<List<Text>>,
   steps: List<Step>,
   findings: List<Finding>,
   unknown_fields: List<Text>,
+  replaced: Map<Size, List<Text>> = Map(),
 }
 
 pub fn check(census: Questionnaire, saved: [u8], caps: Caps) -> CheckedForm {
@@ -48,6 +50,28 @@ pub fn check(census: Questionnaire, saved: [u8], caps: Caps) -> CheckedForm {
   }
 
   (sent, unknown_fields) = sort_parts(census, submission.open(saved, caps))
+  judge(census, sent, unknown_fields)
+}
+
+// Walks the route and finds the problems, whether the values were written or given by phone.
+pub fn judge(
+  census: Questionnaire,
+  take sent: List<List<Text>>,
+  take unknown_fields: List<Text> = [],
+) -> CheckedForm {
+  proved require census.is_well_formed(), sent.size == census.questions.size
+  claim result.sent == sent and result.unknown_fields == unknown_fields
+  claim result.fits(census) and result.is_judged_by(census)
+
+  // In the farmer's terms, a blank gets a call exactly if its question is required and was to be
+  // asked.
+  claim every at, question in census.questions {
+    (any finding in result.findings { finding.problem == :missing(at) })
+      == (question.is_required
+        and route.is_asked(question, result.steps[..at])
+        and every value in result.sent[at] { answers.trim(value).is_empty() })
+  }
+
   given = List.filled_by(sent.size, at => answers.interpret(census.questions[at].kind, sent[at]))
   steps = route.walk(census.questions, given)
   found = findings.find(census, sent, steps)

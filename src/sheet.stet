@@ -59,8 +59,24 @@ fn heading(census: Questionnaire, file_name: Str, form: CheckedForm) -> Text {
     }
   }
 
-  text
+  text + changes(census, form)
 }
+
+fn changes(census: Questionnaire, form: CheckedForm) -> Text {
+  proved require form.fits(census)
+
+  var text = ""
+  for at, step in form.steps {
+    if step.verdict != :skipped and form.replaced.get(at) is some(was) {
+      text.add(wording(census, at))
+      text.add("        Was: {quoted(was)}\n        Now: {quoted(form.sent[at])}\n")
+    }
+  }
+
+  if text.is_empty() { "" } else { "\nChanged by phone:\n{text}" }
+}
+
+fn quoted(sent: [Text]) -> Text { written(sent).map(words => "\"{words}\"") else "(blank)" }
 
 fn points(census: Questionnaire, form: CheckedForm) -> Text {
   proved require form.fits(census)
@@ -121,13 +137,19 @@ fn quote(census: Questionnaire, form: CheckedForm, at: Size) -> Text {
   claim result.contains(census.questions[at].prompt)
   claim if written(form.sent[at]) is some(words) { result.contains(words) }
 
+  asked = wording(census, at)
+  words = written(form.sent[at]) else return asked
+  answer = "        Answered: \"{words}\"\n"
+  prove asked.contains(census.questions[at].prompt) and answer.contains(words)
+  asked + answer
+}
+
+fn wording(census: Questionnaire, at: Size) -> Text {
+  proved require at < census.questions.size
+
   question = census.questions[at]
   section = question.section.map(title => " ({title})") else ""
-  wording = "      Q{at + 1}{section} {question.prompt}\n"
-  words = written(form.sent[at]) else return wording
-  answer = "        Answered: \"{words}\"\n"
-  prove wording.contains(question.prompt) and answer.contains(words)
-  wording + answer
+  "      Q{at + 1}{section} {question.prompt}\n"
 }
 
 fn notes(form: CheckedForm) -> Text {

@@ -1,5 +1,7 @@
+import ./calls
 import ./helpers { form_of }
 import ./notation
+import ./settling
 import ./submission { Caps }
 
 const rules = """
@@ -13,10 +15,11 @@ const rules = """
   conflict "Too much is irrigated." if wet_acres > acres
   """
 
-fn sheet_for(pairs: Str) -> Text {
+fn sheet_for(pairs: Str, log: Str = "") -> Text {
   census = notation.parse(rules)
   caps = Caps { form_bytes: 10_000, parts: 20, part_bytes: 100 }
-  write(census, "a.form", forms.check(census, form_of(pairs), caps))
+  saved = forms.check(census, form_of(pairs), caps)
+  write(census, "a.form", settling.with_changes(census, saved, calls.parse(census, log)))
 }
 
 test "a contradiction shows both answers" {
@@ -133,4 +136,47 @@ test "a long list doesn't hide the box that made a question required, or a missp
     Ignored, since the rules have no such field: equipment, Acres
 
     """
+}
+
+test "each changed question is listed once, in order, and a changed contact is used" {
+  log = "a,change,Q5\na,change,Q2,8\na,change,Q1,556,\"5\n57\"\na,change,Q2,9"
+  expect sheet_for("acres=9 wet=no pump=diesel pump=hand", log) == """
+    Form: a.form
+    Phone: 556, 5 57
+
+    Changed by phone:
+          Q1 Phone
+            Was: (blank)
+            Now: "556, 5 57"
+          Q2 Acres?
+            Was: "9"
+            Now: "9"
+          Q5 (Water) Pump?
+            Was: "diesel, hand"
+            Now: (blank)
+
+    [ ] UNCLEAR: the form has more than one answer.
+          Q1 Phone
+            Answered: "556, 5 57"
+            Expected: text
+        Asked of every farm.
+
+    """
+}
+
+test "a change is listed unless its question ends up skipped" {
+  (gate, wet, is_listed) = each(
+    ("ask if", "no", false),
+    ("ask if", "yes", true),
+    ("ask if", "", true),
+    ("only if", "no", true),
+  )
+  census =
+    notation.parse(`census "" question wet "" yes/no question it "" text ` + "{gate} wet is yes")
+  caps = Caps { form_bytes: 10_000, parts: 20, part_bytes: 100 }
+  saved = forms.check(census, form_of("wet={wet} it=none"), caps)
+  changed = settling.with_changes(census, saved, calls.parse(census, "a,change,Q2,nil"))
+  list = "\nChanged by phone:\n      Q2 \n        Was: \"none\"\n        Now: \"nil\"\n"
+  expect write(census, "a", changed) == write(census, "a", saved)
+    .replace("Form: a\n", if is_listed { "Form: a\n{list}" } else { "Form: a\n" })
 }
