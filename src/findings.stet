@@ -13,6 +13,14 @@ pub type Problem =
 
 pub data Finding { problem: Problem, causes: Causes }
 
+// Returns the positions of the questions that its point quotes.
+pub fn Finding.questions(self) -> List<Size> {
+  match @problem {
+    :missing(at) | :unclear(at, _) | :contradiction(at) => [at] + @causes
+    :conflict(_) => @causes
+  }
+}
+
 // The questions and the conflict rule that it names are in the census.
 pub spec fn Finding.fits(self, census: Questionnaire) -> Bool {
   (every cause in @causes { cause < census.questions.size }) and match @problem {

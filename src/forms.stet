@@ -1,20 +1,27 @@
 // Checks one saved form against the questionnaire.
 import ./answers { Meaning }
 import ./causes { Causes }
-import ./findings { Finding }
+import ./findings { Finding, Problem }
 import ./questionnaire { Question, Questionnaire }
 import ./route { Step }
 import ./splitter { Part }
 import ./submission { Caps, Refusal }
 
 // `sent` and `steps` have an item for each question. If a call has changed a question, `sent` has
-// its new values, and `replaced` has those of the saved form.
+// its new values, and `replaced` has those of the saved form. `closed` has the reason for each
+// finding that a call has closed.
 pub data CheckedForm {
   sent: List<List<Text>>,
   steps: List<Step>,
   findings: List<Finding>,
   unknown_fields: List<Text>,
   replaced: Map<Size, List<Text>> = Map(),
+  closed: Map<Problem, Text> = Map(),
+}
+
+// A closed point is no reason to call.
+pub fn CheckedForm.open_points(self) -> Size {
+  @findings.count(finding => not @closed.has(finding.problem))
 }
 
 pub fn check(census: Questionnaire, saved: [u8], caps: Caps) -> CheckedForm {

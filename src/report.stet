@@ -22,7 +22,7 @@ pub type Report {
   }
   claim @checked == @files.count(file => file.farm is not none)
 
-  // A farm's points are those of its forms.
+  // A farm's points are the open ones of its forms.
   claim every key, farm in @farms {
     farm.points == @files.filter(file => file.farm == key).sum(file => file.points)
   }
@@ -52,18 +52,18 @@ pub fn Report.add_checked(edit self, census: Questionnaire, file_name: Str, form
         name: file_name,
         farm: farm_of(census, file_name, form).0,
         text: sheet.write(census, file_name, form),
-        points: form.findings.size,
+        points: form.open_points(),
       },
     ]
 
   (key, heading) = farm_of(census, file_name, form)
   text = sheet.write(census, file_name, form)
   @files =
-    proof_only(@files + [File { name: file_name, farm: key, text, points: form.findings.size }])
+    proof_only(@files + [File { name: file_name, farm: key, text, points: form.open_points() }])
   @checked += 1
   edit farm = @farms.get_or_insert(key, Farm { heading })
   farm.forms.push(text)
-  farm.points = Size.of(farm.points + form.findings.size) else panic("every point takes up memory")
+  farm.points = Size.of(farm.points + form.open_points()) else panic("every point takes up memory")
 }
 
 // Returns the key and the heading of the farm that a form belongs to.
@@ -108,7 +108,7 @@ pub fn Report.text(self, title: Str) -> Text {
   @cover(title) + @sheets(needs_call: true) + @sheets(needs_call: false)
 }
 
-// One of the farm's forms has a finding.
+// One of the farm's forms has an open point.
 spec fn has_a_point(files: [File], farm: FarmKey) -> Bool {
   any file in files { file.farm == farm and file.points > 0 }
 }
@@ -147,7 +147,7 @@ fn Report.sheets(self, needs_call: Bool) -> Text {
 }
 
 fn Report.farms_where(self, needs_call: Bool) -> List<FarmKey> {
-  // A farm is called exactly if one of its forms has a finding.
+  // A farm is called exactly if one of its forms has an open point.
   claim result == @farms.keys().filter(key => has_a_point(@files, key) == needs_call)
 
   prove every key, farm in @farms { farm.needs_call() == has_a_point(@files, key) }

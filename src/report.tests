@@ -1,14 +1,18 @@
+import ./calls
 import ./helpers { form_of, form_with }
 import ./notation
+import ./settling
 import ./submission { Caps }
 
 // Checks forms that are named 0, 1, 2 and so on.
-fn report_on(pairs_of_forms: [Str]) -> Report {
+fn report_on(pairs_of_forms: [Str], log: Str = "") -> Report {
   census = notation.parse(`census "" question id "" text optional farm id question acres "" number`)
   caps = Caps { form_bytes: 10_000, parts: 20, part_bytes: 100 }
   var report = Report.new()
   for at, pairs in pairs_of_forms {
-    report.add_checked(census, "{at}", forms.check(census, form_of(pairs), caps))
+    saved = forms.check(census, form_of(pairs), caps)
+    rows = calls.parse(census, log).filter(call => call.file_name == "{at}")
+    report.add_checked(census, "{at}", settling.settle(census, saved, rows).form)
   }
 
   report
@@ -30,6 +34,13 @@ test "each farm has one sheet, and those to call come first" {
     "Farm C: no call needed",
     "Form: 2",
   ]
+}
+
+test "a closed point isn't counted, and is no reason to call" {
+  report = report_on(["id=A", "id=B", "id=B"], "0,accept,Q2,Won't say\n1,accept,Q2,No reply")
+  expect outline(report)
+    == ["Farm B: 1 point to settle", "Form: 1", "Form: 2", "Farm A: no call needed", "Form: 0"]
+  expect report.totals().calls == 1
 }
 
 test "forms with no id aren't taken for the same farm" {

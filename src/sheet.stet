@@ -102,7 +102,8 @@ fn point(census: Questionnaire, form: CheckedForm, finding: Finding) -> Text {
   problem = problem_text(census, form, finding)
   quotes = finding.causes.map(cause => quote(census, form, cause))
   proof pieces.join_has_each(quotes, "")
-  problem + quotes.join("")
+  reason = form.closed.get(finding.problem) else return "\n[ ] " + problem + quotes.join("")
+  "\n[x] " + problem + quotes.join("") + "    Accepted: \"{shown(reason)}\"\n"
 }
 
 fn problem_text(census: Questionnaire, form: CheckedForm, finding: Finding) -> Text {
@@ -117,7 +118,7 @@ fn problem_text(census: Questionnaire, form: CheckedForm, finding: Finding) -> T
     :missing(at) => ("MISSING: a required question was left blank.", at, "Asked because of:")
     :unclear(at, flaw) => ("UNCLEAR: {flaw_text(flaw)}.", at, "Asked because of:")
     :contradiction(at) => ("CONFLICT: an earlier answer rules this one out.", at, "Ruled out by:")
-    :conflict(at) => return "\n[ ] CONFLICT: {census.conflicts[at].message}\n"
+    :conflict(at) => return "CONFLICT: {census.conflicts[at].message}\n"
   }
 
   hint = if finding.problem is :contradiction(_) {
@@ -127,7 +128,7 @@ fn problem_text(census: Questionnaire, form: CheckedForm, finding: Finding) -> T
   }
 
   why = if finding.causes.is_empty() { "Asked of every farm." } else { link }
-  "\n[ ] {headline}\n{quote(census, form, at)}{hint}    {why}\n"
+  "{headline}\n{quote(census, form, at)}{hint}    {why}\n"
 }
 
 fn quote(census: Questionnaire, form: CheckedForm, at: Size) -> Text {

@@ -19,7 +19,7 @@ fn sheet_for(pairs: Str, log: Str = "") -> Text {
   census = notation.parse(rules)
   caps = Caps { form_bytes: 10_000, parts: 20, part_bytes: 100 }
   saved = forms.check(census, form_of(pairs), caps)
-  write(census, "a.form", settling.with_changes(census, saved, calls.parse(census, log)))
+  write(census, "a.form", settling.settle(census, saved, calls.parse(census, log)).form)
 }
 
 test "a contradiction shows both answers" {
@@ -175,8 +175,38 @@ test "a change is listed unless its question ends up skipped" {
     notation.parse(`census "" question wet "" yes/no question it "" text ` + "{gate} wet is yes")
   caps = Caps { form_bytes: 10_000, parts: 20, part_bytes: 100 }
   saved = forms.check(census, form_of("wet={wet} it=none"), caps)
-  changed = settling.with_changes(census, saved, calls.parse(census, "a,change,Q2,nil"))
+  changed = settling.settle(census, saved, calls.parse(census, "a,change,Q2,nil")).form
   list = "\nChanged by phone:\n      Q2 \n        Was: \"none\"\n        Now: \"nil\"\n"
   expect write(census, "a", changed) == write(census, "a", saved)
     .replace("Form: a\n", if is_listed { "Form: a\n{list}" } else { "Form: a\n" })
+}
+
+test "a closed point stays in its place, and ends with its reason on one line" {
+  log = "a,accept,Q2,\"No\n[ ] reply\"\na,accept,Q3,{"é".repeat(500)}"
+  expect sheet_for("phone=5 phone=6 wet=maybe", log) == """
+    Form: a.form
+    Phone: 5, 6
+
+    [ ] UNCLEAR: the form has more than one answer.
+          Q1 Phone
+            Answered: "5, 6"
+            Expected: text
+        Asked of every farm.
+
+    [x] MISSING: a required question was left blank.
+          Q2 Acres?
+            Expected: a number from 0 to 1,000.5
+        Asked of every farm.
+        Accepted: "No [ ] reply"
+
+    [x] UNCLEAR: the answer isn't one of the options.
+          Q3 (Water) Any irrigation?
+            Answered: "maybe"
+            Expected: one of yes, no
+        Asked of every farm.
+        Accepted: "{"é".repeat(159)}…"
+
+    Not checked, since a blank or unclear answer leaves the route unknown: Q4, Q5
+
+    """
 }
