@@ -29,6 +29,18 @@ pub type Mistake =
   | unknown_subject(Text)
   | not_one_reason
 
+pub fn Mistake.message(self) -> Text {
+  match self {
+    :not_text => "it has a zero byte, or isn't UTF-8"
+    :not_csv(kind) => "it isn't CSV: {kind.message()}"
+    :no_file_name => "it has no file name"
+    :unknown_action(cell) => "expected `change` or `accept`, not `{cell}`"
+    :unknown_question(cell) => "no question is numbered `{cell}`"
+    :unknown_subject(cell) => "no question or conflict rule goes by `{cell}`"
+    :not_one_reason => "an accept needs exactly one reason"
+  }
+}
+
 // Returns the rows that aren't empty, in order. Fails with the first row that has a mistake.
 pub fn parse(census: Questionnaire, log: [u8]) -> List<Call> {
   claim if succeeds {

@@ -153,13 +153,16 @@ const dry_creek = """
   question power "Pump horsepower?" number from 1 to 500
   """
 
-// Checks forms such as "id=A|power=5 hp", in files named a.form, b.form and so on.
-fn sheets_for(census: Str, submissions: [Str]) -> Text {
-  write_file("census.rules", census)
+// Saves forms such as "id=A|power=5 hp", in files named a.form, b.form and so on.
+fn save_forms(submissions: [Str]) {
   for at, pairs in submissions {
     write_file("sent/{Char(u8('a' + at))}.form", form_with(pairs.split('|').map(pair => "{pair}")))
   }
+}
 
+fn sheets_for(census: Str, submissions: [Str]) -> Text {
+  write_file("census.rules", census)
+  save_forms(submissions)
   run = run_command("census.rules sent")
   expect run.exit_code == 0
   run.stdout
@@ -863,5 +866,164 @@ test "a byte-order mark, empty lines or a folded header don't get a form set asi
 
       """
     expect run.exit_code == 1
+  })
+}
+
+const crop_census = """
+  census "Crop Census"
+  question farm "Farm number" text farm id
+  question phone "Telephone" text contact optional
+  question acres "Acres under crops?" number
+  question irrigated "Acres irrigated?" number
+  question workers "How many workers?" whole number ask if acres >= 50
+  section "Water"
+    only if irrigated > 0
+  question sources "Water from where?" any of well, river, canal
+  question pump "Which pump?" text
+  conflict "More land is irrigated than is cropped." if irrigated > acres
+  """
+
+fn run_with_calls(log: [u8]) -> CommandResult {
+  write_file("census.rules", crop_census)
+  write_file("calls.csv", log)
+  run_command("census.rules sent --calls calls.csv")
+}
+
+test "a change can clear a point, or open a new question" with scenarios {
+  with_tool(() => {
+    save_forms([
+      "farm=A1|phone=555-0101|acres=20|irrigated=0|pump=Kestrel",
+      "farm=B2|phone=555-0102|acres=30|irrigated=|workers=3",
+    ])
+    log = """
+      a.form,change,Q7
+      b.form,change,Q6,well,canal
+      b.form,change,Q4,40
+      b.form,change,Q5,2
+      b.form,change,Q4,12
+
+      """
+    sheets = """
+      Crop Census
+      2 files: 2 checked, 0 set aside.
+      2 farms: 1 to call.
+
+      ========================================================================
+      Farm B2: 1 point to settle
+      Form: b.form
+      Telephone: 555-0102
+
+      Changed by phone:
+            Q4 Acres irrigated?
+              Was: (blank)
+              Now: "12"
+            Q6 (Water) Water from where?
+              Was: (blank)
+              Now: "well, canal"
+
+      [ ] MISSING: a required question was left blank.
+            Q7 (Water) Which pump?
+              Expected: text
+          Asked because of:
+            Q4 Acres irrigated?
+              Answered: "12"
+
+      ========================================================================
+      Farm A1: no call needed
+      Form: a.form
+      Telephone: 555-0101
+
+      Changed by phone:
+            Q7 (Water) Which pump?
+              Was: "Kestrel"
+              Now: (blank)
+
+      """
+    expect run_with_calls(log) == CommandResult { stdout: sheets }
+  })
+}
+
+test "rows that can't be used are listed in order, and the rest still apply" with scenarios {
+  with_tool(() => {
+    save_forms(["farm=A1|acres=20|irrigated=0"])
+    write_file(
+      "sent/b.form",
+      form_of("farm=B2 acres=20 irrigated=0").trim_suffix("\r\n--XyZ--\r\n"),
+    )
+    log = """
+      c.form,change,Q3,5
+
+      a.form,accept,Q7,Idle
+      b.form,change,Q4,0
+      a.form,change,Q7,Kestrel
+
+      """
+    sheets = """
+      Crop Census
+      2 files: 1 checked, 1 set aside.
+      1 farm: 1 to call.
+
+      SET ASIDE, AND NOT CHECKED
+        b.form: damaged: it's cut short
+
+      CALLS NOT USED
+        row 1: c.form isn't in the folder
+        row 3: a.form has no such point
+        row 4: b.form was set aside
+
+      ========================================================================
+      Farm A1: 1 point to settle
+      Form: a.form
+      Telephone: (blank)
+
+      Changed by phone:
+            Q7 (Water) Which pump?
+              Was: (blank)
+              Now: "Kestrel"
+
+      [ ] CONFLICT: an earlier answer rules this one out.
+            Q7 (Water) Which pump?
+              Answered: "Kestrel"
+          Ruled out by:
+            Q4 Acres irrigated?
+              Answered: "0"
+
+      """
+    expect run_with_calls(log) == CommandResult {
+      exit_code: 1,
+      stdout: sheets,
+      stderr: "census-check: 1 file set aside, and not checked; 3 calls not used\n",
+    }
+  })
+}
+
+test "one unused row is enough to exit with 1, and its file's name can't add lines" with scenarios {
+  with_tool(() => {
+    save_forms(["farm=A1|acres=20|irrigated=0"])
+    name = each("A.form", "./a.form", "../sent/a.form", "a\nform", "a".repeat(255))
+    unused = "\nCALLS NOT USED\n  row 1: {name.replace("\n", " ")} isn't in the folder\n"
+    sheets = run_with_calls("").stdout.replace("to call.\n", "to call.\n{unused}")
+    expect run_with_calls("\"{name}\",change,Q3")
+      == CommandResult { exit_code: 1, stdout: sheets, stderr: "census-check: 1 call not used\n" }
+  })
+}
+
+test "nothing is checked if the log can't be read, or has a mistake" with scenarios {
+  with_tool(() => {
+    save_forms(["farm=A1|acres=20|irrigated=0|pump=Kestrel"])
+    for (rest, message) in [
+      ("\na.form,change,Q8,1", "row 3: no question is numbered `Q8`"),
+      ("a.form,accept,Q7, ", "row 2: an accept needs exactly one reason"),
+      ("absent,accept,Too wet.,Yes", "row 2: no question or conflict rule goes by `Too wet.`"),
+      ("a.form,\"set\nto\",Q3", "row 2: expected `change` or `accept`, not `set to`"),
+      (" ,change,Q3", "row 2: it has no file name"),
+      ("a.form,change,Q3,\"2", "row 2: it isn't CSV: a quote isn't closed"),
+      ("a.form,change,Q3,\u{0}", "row 2: it has a zero byte, or isn't UTF-8"),
+    ] {
+      expect run_with_calls("a.form,change,Q3,25\n{rest}\n") == stopped_by("calls.csv: {message}")
+    }
+
+    expect run_command("census.rules sent --calls absent")
+      == stopped_by("absent: no such file or folder")
   })
 }

@@ -1,5 +1,6 @@
 // Gathers the sheets by farm, under a cover that accounts for every file.
 import ./answers { Meaning }
+import ./calls { Call }
 import ./forms { CheckedForm }
 import ./pieces
 import ./questionnaire { Questionnaire }
@@ -10,6 +11,7 @@ pub type Report {
   farms: Map<FarmKey, Farm>,
   checked: Size = 0,
   set_aside: List<Text>,
+  pub readonly unused: List<UnusedCall> = [],
   pub readonly files: ProofOnly<List<File>>,  // all that have been added, in order
 }
   // Each file is in one place, which is its farm's sheet or the list of those set aside.
@@ -29,6 +31,14 @@ pub type Report {
 
 // `farm` is none if the file was set aside. `text` is its sheet, or else its line on the cover.
 pub spec data File { name: Text, farm: FarmKey?, text: Text, points: Size }
+
+pub data UnusedCall { row: Size, file_name: Text, why: WhyUnused }
+
+pub table WhyUnused | words: Str {
+  set_aside         | "was set aside"
+  not_in_folder     | "isn't in the folder"
+  no_such_point     | "has no such point"
+}
 
 // A form with no farm id is a farm by itself.
 pub type FarmKey = id(Meaning) | file(Text)
@@ -90,6 +100,12 @@ fn set_aside_line(file_name: Str, refusal: Refusal) -> Text {
   claim result.starts_with("  {on_one_line(file_name)}: ")
 
   "  {on_one_line(file_name)}: {shown(reason(refusal))}\n"
+}
+
+pub fn Report.add_unused(edit self, rows: [Call], why: WhyUnused) {
+  claim @files == old @files
+
+  @unused += rows.map(call => UnusedCall { row: call.row, file_name: call.file_name, why })
 }
 
 pub fn Report.set_aside_count(self) -> Size {
@@ -163,7 +179,18 @@ fn Report.cover(self, title: Str) -> Text {
   var top = @totals().text(title)
   if not @set_aside.is_empty() { top.add("\nSET ASIDE, AND NOT CHECKED\n") }
   proof pieces.join_has_each(@set_aside, "")
-  top + @set_aside.join("")
+  top + @set_aside.join("") + unused_text(@unused)
+}
+
+fn unused_text(unused: [UnusedCall]) -> Text {
+  if unused.is_empty() { return "" }
+
+  lines = unused.sorted_by(call => call.row).map(call => unused_line(call))
+  "\nCALLS NOT USED\n" + lines.join("")
+}
+
+fn unused_line(call: UnusedCall) -> Text {
+  "  row {call.row}: {on_one_line(call.file_name)} {call.why.words}\n"
 }
 
 type Totals { checked: Size, set_aside: Size, farms: Size, calls: Size }
