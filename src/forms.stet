@@ -14,7 +14,7 @@ pub data CheckedForm {
   sent: List<List<Text>>,
   steps: List<Step>,
   findings: List<Finding>,
-  unknown_fields: List<Text>,
+  unknown_fields: List<Text> = [],
   replaced: Map<Size, List<Text>> = Map(),
   closed: Map<Problem, Text> = Map(),
 }
@@ -57,17 +57,13 @@ pub fn check(census: Questionnaire, saved: [u8], caps: Caps) -> CheckedForm {
   }
 
   (sent, unknown_fields) = sort_parts(census, submission.open(saved, caps))
-  judge(census, sent, unknown_fields)
+  CheckedForm { ..judge(census, sent), unknown_fields }
 }
 
 // Walks the route and finds the problems, whether the values were written or given by phone.
-pub fn judge(
-  census: Questionnaire,
-  take sent: List<List<Text>>,
-  take unknown_fields: List<Text> = [],
-) -> CheckedForm {
+pub fn judge(census: Questionnaire, take sent: List<List<Text>>) -> CheckedForm {
   proved require census.is_well_formed(), sent.size == census.questions.size
-  claim result.sent == sent and result.unknown_fields == unknown_fields
+  claim result.sent == sent
   claim result.fits(census) and result.is_judged_by(census)
 
   // In the farmer's terms, a blank gets a call exactly if its question is required and was to be
@@ -89,7 +85,7 @@ pub fn judge(
         and every value in sent[at] { answers.trim(value).is_empty() })
   }
 
-  CheckedForm { sent, steps, findings: found, unknown_fields }
+  CheckedForm { sent, steps, findings: found }
 }
 
 // Returns the values for each question, and the names of the other fields.

@@ -16,12 +16,18 @@ pub fn settle(census: Questionnaire, take saved: CheckedForm, calls: [Call]) -> 
 
   // The last state is worked out first, so that no accept has to keep a copy of what it quoted.
   form = with_changes(census, saved, calls)
-  var sent = saved.sent, closed = Map<Problem, Text>(), unmatched = List<Call>()
+  var earlier = saved, is_stale = false
+  var closed = Map<Problem, Text>(), unmatched = List<Call>()
   for call in calls {
     match call.action {
-      :change(at, values) => sent[at] = values
+      :change(at, values) => {
+        earlier.sent[at] = values
+        is_stale = true
+      }
       :accept(subject, reason) => {
-        earlier = forms.judge(census, sent)
+        if is_stale { earlier = forms.judge(census, take earlier.sent) }
+        is_stale = false
+
         accepted = earlier.findings.filter(finding => is_about(census, finding.problem, subject))
         if accepted.is_empty() { unmatched.push(call) }
         for finding in accepted {
@@ -47,7 +53,7 @@ fn with_changes(census: Questionnaire, saved: CheckedForm, calls: [Call]) -> Che
     }
   }
 
-  CheckedForm { ..forms.judge(census, sent, saved.unknown_fields), replaced }
+  CheckedForm { ..forms.judge(census, sent), unknown_fields: saved.unknown_fields, replaced }
 }
 
 fn is_about(census: Questionnaire, problem: Problem, subject: Subject) -> Bool {

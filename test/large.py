@@ -43,6 +43,22 @@ assert run.stdout.splitlines()[1:8] == [
     "  over-size: oversized: it has more than 1,000,000 bytes",
 ], run.stdout[:1000]
 
+# A log with rows for every form, and a long one for each of the largest.
+rows = [f"{farm},accept,Q3,Idle" for farm in range(0, 10_000, 4)]
+rows += [f"{farm},change,Q3,pump {n}" for n in range(10) for farm in range(10_000) if farm % 4]
+rows += [f"absent-{n},change,Q2,5" for n in range(10_000)]
+rows += ["1,change,Q2,a few", "1,accept,Q2,Won't say"] * 10_000
+for name in ["at-size", "at-parts", "at-part"]:
+    rows += [f"{name},change,Q1,", f"{name},accept,Q1,Lost"] * 100
+    rows += [f"{name},accept,Q2,Won't say"] * 1000
+save("calls.csv", "\r\n".join(rows))
+command = [os.environ["PROGRAM"], "rules", "forms", "--calls", "calls.csv"]
+run = subprocess.run(command, capture_output=True, text=True)
+assert run.stderr == "census-check: 3 files set aside, and not checked; 10,000 calls not used\n"
+assert run.stdout.splitlines()[2] == "10,003 farms: 0 to call.", run.stdout[:1000]
+assert run.stdout.count("\n[x] ") == 2500 + 1 + 3 * 2
+assert run.stdout.count('Now: "pump 9"') == 7500
+
 # Forms of about the largest size, that are nearly all spaces, empty lines or one folded header.
 os.mkdir("padded")
 dry = form([("id", "F"), ("acres", 0)])
