@@ -1319,8 +1319,7 @@ fn by_phone(named: Named, saved: Picks, rows: Rows) -> (Text, List<Int>) {
   (top + text + note, unmatched)
 }
 
-test "any log gives what a clerk would work out by hand" (a: Picks, b: Picks, rows: Rows)
-    with scenarios {
+fn expect_as_by_hand(a: Picks, b: Picks, rows: Rows) {
   (sheet_of_a, unmatched_in_a) = by_phone(:a, a, rows)
   (sheet_of_b, unmatched_in_b) = by_phone(:b, b, rows)
   var log = "", unused = ""
@@ -1345,10 +1344,28 @@ test "any log gives what a clerk would work out by hand" (a: Picks, b: Picks, ro
     + (if unused.is_empty() { "" } else { "\nCALLS NOT USED\n{unused}" })
     + farms.join("")
 
+  write_file("sent/a", form_picked("a", a))
+  write_file("sent/b", form_picked("b", b))
+  write_file("sent/cut", form_picked("a", a)[..100])
+  expect run_with_calls(log).stdout == sheets
+}
+
+test "any log gives what a clerk would work out by hand" (a: Picks, b: Picks, rows: Rows)
+    with scenarios {
+  with_tool(() => expect_as_by_hand(a, b, rows))
+}
+
+// Generated logs seldom change what an accepted point quotes, so this tries each way to.
+test "so does any change or two after every point is accepted" with scenarios {
+  saved: Picks = each([1, 2, 0, 0], [2, 1, 2, 2], [3, 0, 2, 2])
+  asked = each(Asked.all)
+  accepts = Asked.all.map(other => (Named.a, Row.accept(other))) + [(Named.a, Row.accept_rule)]
   with_tool(() => {
-    write_file("sent/a", form_picked("a", a))
-    write_file("sent/b", form_picked("b", b))
-    write_file("sent/cut", form_picked("a", a)[..100])
-    expect run_with_calls(log).stdout == sheets
+    for first in 0..4 {
+      for second in 0..4 {
+        changes = [first, second].map(pick => (Named.a, Row.change(asked, pick)))
+        expect_as_by_hand(saved, saved, accepts + changes[..1] + accepts + changes[1..])
+      }
+    }
   })
 }
