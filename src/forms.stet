@@ -21,6 +21,8 @@ pub data CheckedForm {
 
 // A closed point is no reason to call.
 pub fn CheckedForm.open_points(self) -> Size {
+  claim (result == 0) == every finding in @findings { @closed.has(finding.problem) }
+
   @findings.count(finding => not @closed.has(finding.problem))
 }
 
@@ -37,7 +39,11 @@ pub fn check(census: Questionnaire, saved: [u8], caps: Caps) -> CheckedForm {
     }
   }
 
-  claim if succeeds { result.is_judged_by(census) }
+  claim if succeeds {
+    result.is_judged_by(census) and result.is_as_if_written(census)
+  }
+
+  claim if succeeds { result.replaced.is_empty() and result.closed.is_empty() }
 
   // A form that opens is only refused if it can't be read as answers to this census.
   claim if fails {
@@ -165,6 +171,15 @@ pub spec fn CheckedForm.is_judged_by(self, census: Questionnaire) -> Bool {
     and findings.are_the_problems(census, @sent, @steps, @findings)
     and (any known: List<Causes> { findings.cite_their_causes(census, @steps, known, @findings) })
     and every finding in @findings { findings.is_explained(census, @steps, finding) }
+}
+
+// It has the route and the findings that any form with these values gets.
+pub spec fn CheckedForm.is_as_if_written(self, census: Questionnaire) -> Bool {
+  census.is_well_formed()
+    and @sent.size == census.questions.size
+    and judge(census, @sent) returns _
+    and @steps == judge(census, @sent).steps
+    and @findings == judge(census, @sent).findings
 }
 
 // It has an item for each question, and its findings only name what's in the census.

@@ -103,6 +103,8 @@ fn check_folder(
   var report = Report.new()
   for at, name in names {
     invariant report.files.map(file => file.name) == names[..at]
+    invariant report.files.count(file => file.farm is not none)
+      == forms.check.calls.count(call => call.result is not none)
 
     rows: [Call] = rows_by_file.get(name) else []
     form = forms.check(census, read_form(folder, name, caps.form_bytes), caps) catch refusal {

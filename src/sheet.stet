@@ -99,6 +99,9 @@ fn point(census: Questionnaire, form: CheckedForm, finding: Finding) -> Text {
   claim if finding.problem is :conflict(at) { result.contains(census.conflicts[at].message) }
   claim every cause in finding.causes { result.contains(quote(census, form, cause)) }
 
+  // It's ticked exactly if it's closed.
+  claim result.starts_with(if form.closed.has(finding.problem) { "\n[x] " } else { "\n[ ] " })
+
   problem = problem_text(census, form, finding)
   quotes = finding.causes.map(cause => quote(census, form, cause))
   proof pieces.join_has_each(quotes, "")
