@@ -122,6 +122,7 @@ test "nothing is checked without good rules and a folder" with scenarios {
 
 const sample_rules: [u8] = embed "../sample/census.rules"
 const sample_forms = embed "../sample/forms/"
+const sample_calls: [u8] = embed "../sample/calls.csv"
 const sample_sheets: [u8] = embed "../sample/sheets.txt"
 
 test "the sample census gives the sample sheets" with scenarios {
@@ -129,6 +130,18 @@ test "the sample census gives the sample sheets" with scenarios {
     write_file("sample/rules", sample_rules)
     for (name, saved) in sample_forms { write_file("sample/forms/{name}", saved) }
     expect run_command("sample/rules sample/forms").stdout == sample_sheets.utf8()
+  })
+}
+
+test "the sample log is used in full, and leaves one farm to call" with scenarios {
+  with_tool(() => {
+    write_file("sample/rules", sample_rules)
+    write_file("sample/calls.csv", sample_calls)
+    for (name, saved) in sample_forms { write_file("sample/forms/{name}", saved) }
+    run = run_command("sample/rules sample/forms --calls sample/calls.csv")
+    expect run.stderr == "census-check: 2 files set aside, and not checked\n"
+    expect run.stdout.lines().filter(line => line.ends_with(" to settle"))
+      == ["Farm MV-103: 2 points to settle"]
   })
 }
 
