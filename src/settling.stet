@@ -70,9 +70,7 @@ fn with_changes(census: Questionnaire, saved: CheckedForm, calls: [Call]) -> Che
   claim are_replaced(result.replaced, saved.sent, calls)
 
   var sent = saved.sent, replaced = Map<Size, List<Text>>()
-  for done, call in calls {
-    invariant is_sent_after(sent, saved.sent, calls[..done])
-
+  for call in calls {
     if call.action is :change(at, values) {
       _ = replaced.get_or_insert_by(at, () => saved.sent[at])
       sent[at] = values

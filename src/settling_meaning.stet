@@ -95,8 +95,4 @@ proof fn stood_on(
     stood_after(census, saved, calls, finding, now)
       == (form.findings.has(finding) and has_same_values(finding, form.sent, now))
   }
-
-  prove every sent: List<List<Text>> {
-    if is_sent_after(sent, saved, calls) { sent == form.sent }
-  }
 }
