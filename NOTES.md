@@ -1,8 +1,10 @@
 # Notes
 
 ## Open questions
-- **Should the caps apply to a change?** They don't, since they guard the reading of a saved file. So a
-  change of over 100,000 bytes is checked, where a farmer who sent it would have had the form set aside.
+- **Should an answer off its form's route be compared with the farm's other forms?** The ticket says to
+  compare the clear answers, but rules 1, 3, 7 and 8 forbid such a point on a question that was skipped or
+  ruled out, or whose route is unknown. So those answers aren't compared or listed. That goes for a
+  ruled-out answer that says something too, which only gets its form's conflict, open or closed.
 
 ## Rules that must always hold
 1. Nobody is called about a question they were rightly told to skip. The one thing reported there
@@ -26,6 +28,9 @@
 13. A form with changes has exactly the points that it would have if the farmer had written those answers.
 14. A point is only closed by accepting that very point. If what it quotes has changed since, it's open.
 15. No row of the log of calls gets a set-aside form checked, or touches another form's answers or points.
+16. A farm with a DIFFERENT point is never marked "no call needed".
+17. Comparing a farm's forms changes no form's own part of the sheet, and nothing on the sheet of a farm
+    whose forms agree.
 
 ## Other rules
 - The spaces are Unicode's white space, and the invisible U+200B, U+2060 and U+FEFF. They're dropped
@@ -59,6 +64,7 @@
 - Farm ids match in any case. 7 and 07 are one farm if the id is a number, and two if it's text.
   A form has no id if that's blank, unclear (as two different ids are) or says nothing, such as "n/a"
   or "—". It then has a sheet to itself.
+- When forms are compared, a 0 or an option such as "no" or "none" on the route is an answer like any other.
 - A farm id or a contact that was skipped isn't used. One that's ruled out, or whose route is unknown,
   still is.
 - Sheets that need a call come first, and otherwise they're in the order of their files' names.
@@ -93,8 +99,10 @@
 - A word for none is a good answer to a text question, so an irrigated farm whose pump is "-" isn't
   called. A required farm id is the exception: whatever its kind, a clear answer that says nothing gets
   a call.
-- When a farm sent two forms, each is checked by itself, and both go on its one sheet. If they disagree,
-  it can still say "no call needed".
+- When a farm sent several forms, each is checked by itself, and all go on its one sheet. The farm gets one
+  DIFFERENT point for each question, other than text, on which two clear answers differ after any changes.
+  An `accept` never finds or closes that point.
+- The size caps don't apply to a change, so one of over 100,000 bytes is checked.
 - A form is set aside if an answer or an attachment has a line that begins "Content-Disposition:", since
   that's how a lost boundary is noticed.
 - Only the caps limit a sheet's length, so that nothing a point rests on is hidden. A hostile form can
