@@ -76,7 +76,7 @@ fn changes(census: Questionnaire, form: CheckedForm) -> Text {
   if text.is_empty() { "" } else { "\nChanged by phone:\n{text}" }
 }
 
-fn quoted(sent: [Text]) -> Text { written(sent).map(words => "\"{words}\"") else "(blank)" }
+pub fn quoted(sent: [Text]) -> Text { written(sent).map(words => "\"{words}\"") else "(blank)" }
 
 fn points(census: Questionnaire, form: CheckedForm) -> Text {
   proved require form.fits(census)
@@ -148,7 +148,7 @@ fn quote(census: Questionnaire, form: CheckedForm, at: Size) -> Text {
   asked + answer
 }
 
-fn wording(census: Questionnaire, at: Size) -> Text {
+pub fn wording(census: Questionnaire, at: Size) -> Text {
   proved require at < census.questions.size
 
   question = census.questions[at]
