@@ -6,7 +6,7 @@ import ./route { Step }
 import ./sheet
 
 // What's kept of a form, to compare with its farm's others. A question goes by its position.
-pub data Replies { file_name: Text, by_question: Map<Size, Reply> }
+pub data Replies { file_name: Text, by_question: Map<Size, Reply> = Map() }
 pub data Reply { value: Value, quoted: Text }
 
 // Answers that differ only in how they're written have the same value.
@@ -47,7 +47,19 @@ pub fn find(census: Questionnaire, farm: [Replies]) -> List<Size> {
   found
 }
 
+pub spec fn two_differ(farm: [Replies], at: Size) -> Bool {
+  any one in farm {
+    any other in farm {
+      one.by_question.get(at) is some(first)
+        and other.by_question.get(at) is some(second)
+        and first.value != second.value
+    }
+  }
+}
+
 fn disagree(farm: [Replies], at: Size) -> Bool {
+  claim result == two_differ(farm, at)
+
   first = farm.first_where(form => form.by_question.has(at)) else return false
   farm.any(form => {
     form.by_question.get(at) is some(reply) and reply.value != first.by_question[at].value

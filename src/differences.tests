@@ -9,14 +9,14 @@ fn farm_of(census: Questionnaire, pairs_of_forms: [Text]) -> List<Replies> {
 }
 
 // Whether two forms disagree on `it`, which is a question of this kind.
-fn two_differ(kind: Str, first: Str, second: Str) -> Bool {
+fn get_a_point(kind: Str, first: Str, second: Str) -> Bool {
   census = notation.parse(`census "" question it "" ` + kind)
   found = find(census, farm_of(census, [first, second]))
   expect find(census, farm_of(census, [second, first])) == found
   found == [0]
 }
 
-test two_differ {
+test get_a_point {
   "number", "it=20", "it=200"                  => true
   "number", "it=0", "it=0.000001"              => true
   "number", "it=1,200", "it=1200.0"            => false

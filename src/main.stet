@@ -140,7 +140,7 @@ fn run(options: Options) {
         parts: options.max_parts,
         part_bytes: options.max_part_bytes,
       }
-      and io.printed() == report.text(census.title).bytes
+      and io.printed() == report.text(census).bytes
       and succeeds
         == (report.unused.is_empty() and every file in report.files { file.farm is not none })
   }
@@ -160,7 +160,7 @@ fn run(options: Options) {
 
   report = check_folder(census, folder, names, caps, log)
 
-  io.with_stdout(print => print(report.text(census.title))) catch e {
+  io.with_stdout(print => print(report.text(census))) catch e {
     fail Failure {
       exit_code: exit_output_lost,
       message: "the output is incomplete: {e.unquoted()}",

@@ -1209,11 +1209,16 @@ test "a spreadsheet's log can replace a contact, and move a form to another farm
     sheets = """
       Crop Census
       2 files: 2 checked, 0 set aside.
-      1 farm: 0 to call.
+      1 farm: 1 to call.
 
       ========================================================================
-      Farm A1: no call needed
+      Farm A1: 1 point to settle
       This farm has 2 forms. Each was checked by itself.
+
+      [ ] DIFFERENT: the farm's forms disagree.
+            Q3 Acres under crops?
+              a.form: "20"
+              b.form: "1,200"
 
       Form: a.form
       Telephone: 555-0101

@@ -1,6 +1,7 @@
 // Gathers the sheets by farm, under a cover that accounts for every file.
 import ./answers { Meaning }
 import ./calls { Call }
+import ./differences { Replies }
 import ./forms { CheckedForm }
 import ./pieces
 import ./questionnaire { Questionnaire }
@@ -24,13 +25,14 @@ pub type Report {
   }
   claim @checked == @files.count(file => file.farm is not none)
 
-  // A farm's points are the open ones of its forms.
+  // A farm has the open points and the replies of just its own forms.
   claim every key, farm in @farms {
-    farm.points == @files.filter(file => file.farm == key).sum(file => file.points)
+    farm.form_points == @files.filter(file => file.farm == key).sum(file => file.points)
   }
+  claim every key, farm in @farms { identical(farm.replies, replies_from(key, @files)) }
 
 // `farm` is none if the file was set aside. `text` is its sheet, or else its line on the cover.
-pub spec data File { name: Text, farm: FarmKey?, text: Text, points: Size }
+pub spec data File { name: Text, farm: FarmKey?, text: Text, points: Size, replies: Replies }
 
 pub data UnusedCall { row: Size, file_name: Text, why: WhyUnused }
 
@@ -42,10 +44,20 @@ pub table WhyUnused | words: Str {
 
 // A form with no farm id is a farm by itself.
 pub type FarmKey = id(Meaning) | file(Text)
-type Farm { heading: Text, forms: List<Text> = [], points: Size = 0 }
+
+type Farm {
+  heading: Text,
+  forms: List<Text> = [],
+  form_points: Size = 0,
+  replies: List<Replies> = [],
+}
 
 spec fn texts_under(farm: FarmKey?, files: [File]) -> List<Text> {
   files.filter(file => file.farm == farm).map(file => file.text)
+}
+
+spec fn replies_from(farm: FarmKey, files: [File]) -> List<Replies> {
+  files.filter(file => file.farm == farm).map(file => file.replies)
 }
 
 pub fn Report.new() -> Report {
@@ -63,17 +75,20 @@ pub fn Report.add_checked(edit self, census: Questionnaire, file_name: Str, form
         farm: farm_of(census, file_name, form).0,
         text: sheet.write(census, file_name, form),
         points: form.open_points(),
+        replies: differences.replies_on(file_name, form),
       },
     ]
 
   (key, heading) = farm_of(census, file_name, form)
   text = sheet.write(census, file_name, form)
-  @files =
-    proof_only(@files + [File { name: file_name, farm: key, text, points: form.open_points() }])
+  points = form.open_points()
+  replies = differences.replies_on(file_name, form)
+  @files = proof_only(@files + [File { name: file_name, farm: key, text, points, replies }])
   @checked += 1
   edit farm = @farms.get_or_insert(key, Farm { heading })
   farm.forms.push(text)
-  farm.points = Size.of(farm.points + form.open_points()) else panic("every point takes up memory")
+  farm.form_points = Size.of(farm.form_points + points) else panic("every point takes up memory")
+  farm.replies.push(replies)
 }
 
 // Returns the key and the heading of the farm that a form belongs to.
@@ -88,11 +103,20 @@ fn farm_of(census: Questionnaire, file_name: Str, form: CheckedForm) -> (FarmKey
 
 pub fn Report.add_set_aside(edit self, file_name: Str, refusal: Refusal) {
   claim @files
-    == old @files
-      + [File { name: file_name, farm: none, text: set_aside_line(file_name, refusal), points: 0 }]
+    == old @files + [
+      File {
+        name: file_name,
+        farm: none,
+        text: set_aside_line(file_name, refusal),
+        points: 0,
+        replies: Replies { file_name },
+      },
+    ]
 
   text = set_aside_line(file_name, refusal)
-  @files = proof_only(@files + [File { name: file_name, farm: none, text, points: 0 }])
+  @files = proof_only(
+    @files + [File { name: file_name, farm: none, text, points: 0, replies: Replies { file_name } }]
+  )
   @set_aside.push(text)
 }
 
@@ -115,68 +139,70 @@ pub fn Report.set_aside_count(self) -> Size {
 }
 
 // The farms that need a call come first.
-pub fn Report.text(self, title: Str) -> Text {
-  claim result == @cover(title) + @sheets(needs_call: true) + @sheets(needs_call: false)
+pub fn Report.text(self, census: Questionnaire) -> Text {
+  claim result
+    == @cover(census) + @sheets(census, needs_call: true) + @sheets(census, needs_call: false)
 
   // No file's sheet or line is left out.
   claim every file in @files { result.contains(file.text) }
 
-  @cover(title) + @sheets(needs_call: true) + @sheets(needs_call: false)
+  @cover(census) + @sheets(census, needs_call: true) + @sheets(census, needs_call: false)
 }
 
-// One of the farm's forms has an open point.
-spec fn has_a_point(files: [File], farm: FarmKey) -> Bool {
-  any file in files { file.farm == farm and file.points > 0 }
+// One of the farm's forms has an open point, or two of them disagree.
+spec fn has_a_point(census: Questionnaire, files: [File], farm: FarmKey) -> Bool {
+  (any file in files { file.farm == farm and file.points > 0 })
+    or any at in 0..census.questions.size { differences.two_differ(replies_from(farm, files), at) }
 }
 
 // Returns the sheets of the farms that need a call, or of those that don't.
-fn Report.sheets(self, needs_call: Bool) -> Text {
+fn Report.sheets(self, census: Questionnaire, needs_call: Bool) -> Text {
   claim result
     == @farms.keys()
-      .filter(key => has_a_point(@files, key) == needs_call)
-      .map(key => @farms[key].text())
+      .filter(key => has_a_point(census, @files, key) == needs_call)
+      .map(key => @farms[key].text(census))
       .join("")
   claim every file in @files {
-    if file.farm is some(key) and has_a_point(@files, key) == needs_call {
+    if file.farm is some(key) and has_a_point(census, @files, key) == needs_call {
       result.contains(file.text)
     }
   }
 
-  texts = @farms_where(needs_call).map(key => @farms[key].text())
+  texts = @farms_where(census, needs_call).map(key => @farms[key].text(census))
   proof pieces.join_has_each(texts, "")  // Each farm's sheet is in the result.
   prove every file in @files {
-    if file.farm is some(key) and has_a_point(@files, key) == needs_call {
+    if file.farm is some(key) and has_a_point(census, @files, key) == needs_call {
       texts.join("").contains(file.text)
     }
   } by {
     // The file is on its farm's sheet, which is one of these.
     if file.farm is some(key) {
       prove @farms[key].forms.has(file.text)
-      prove @farms[key].text().contains(file.text)
-      prove texts.has(@farms[key].text())
-      prove texts.join("").contains(@farms[key].text())
-      pieces.piece_of_a_piece(texts.join(""), @farms[key].text(), file.text)
+      prove @farms[key].text(census).contains(file.text)
+      prove texts.has(@farms[key].text(census))
+      prove texts.join("").contains(@farms[key].text(census))
+      pieces.piece_of_a_piece(texts.join(""), @farms[key].text(census), file.text)
     }
   }
 
   texts.join("")
 }
 
-fn Report.farms_where(self, needs_call: Bool) -> List<FarmKey> {
-  // A farm is called exactly if one of its forms has an open point.
-  claim result == @farms.keys().filter(key => has_a_point(@files, key) == needs_call)
+fn Report.farms_where(self, census: Questionnaire, needs_call: Bool) -> List<FarmKey> {
+  // A farm is called exactly if one of its forms has an open point, or two of them disagree.
+  claim result == @farms.keys().filter(key => has_a_point(census, @files, key) == needs_call)
 
-  prove every key, farm in @farms { farm.needs_call() == has_a_point(@files, key) }
-  @farms.keys().filter(key => @farms[key].needs_call() == needs_call)
+  prove every key, farm in @farms { farm.needs_call(census) == has_a_point(census, @files, key) }
+  @farms.keys().filter(key => @farms[key].needs_call(census) == needs_call)
 }
 
-fn Report.cover(self, title: Str) -> Text {
-  claim result.starts_with(@totals().text(title))
+fn Report.cover(self, census: Questionnaire) -> Text {
+  claim result.starts_with(@totals(census).text(census.title))
   claim every file in @files {
     if file.farm is none { result.contains(file.text) }
   }
 
-  var top = @totals().text(title)
+  var top = @totals(census).text(census.title)
   if not @set_aside.is_empty() { top.add("\nSET ASIDE, AND NOT CHECKED\n") }
   proof pieces.join_has_each(@set_aside, "")
   top + @set_aside.join("") + unused_text(@unused)
@@ -195,17 +221,17 @@ fn unused_line(call: UnusedCall) -> Text {
 
 type Totals { checked: Size, set_aside: Size, farms: Size, calls: Size }
 
-fn Report.totals(self) -> Totals {
+fn Report.totals(self, census: Questionnaire) -> Totals {
   claim result.checked == @files.count(file => file.farm is not none)
   claim result.set_aside == @files.count(file => file.farm is none)
   claim result.farms == @farms.size
-  claim result.calls == @farms.keys().count(key => has_a_point(@files, key))
+  claim result.calls == @farms.keys().count(key => has_a_point(census, @files, key))
 
   Totals {
     checked: @checked,
     set_aside: @set_aside_count(),
     farms: @farms.size,
-    calls: @farms_where(needs_call: true).size,
+    calls: @farms_where(census, needs_call: true).size,
   }
 }
 
@@ -216,30 +242,35 @@ fn Totals.text(self, title: Str) -> Text {
     + "{@farms.with_noun("farm")}: {@calls.with_commas()} to call.\n"
 }
 
-fn Farm.needs_call(self) -> Bool { @points > 0 }
+fn Farm.points(self, census: Questionnaire) -> Int {
+  @form_points + differences.find(census, @replies).size
+}
 
-fn Farm.text(self) -> Text {
-  claim result.starts_with(@banner())
+fn Farm.needs_call(self, census: Questionnaire) -> Bool { @points(census) > 0 }
+
+fn Farm.text(self, census: Questionnaire) -> Text {
+  claim result.starts_with(@banner(census))
   claim every form in @forms { result.contains(form) }
 
-  var top = @banner()
+  var top = @banner(census)
   if @forms.size > 1 {
     top.add("This farm has {@forms.size} forms. Each was checked by itself.\n\n")
   }
 
   divider = "\n{"-".repeat(72)}\n"
   proof pieces.join_has_each(@forms, divider)
-  top + @forms.join(divider)
+  top + differences.points(census, @replies) + @forms.join(divider)
 }
 
-fn Farm.banner(self) -> Text {
+fn Farm.banner(self, census: Questionnaire) -> Text {
   // A clerk is only told that no call is needed if the farm has no points.
-  claim result.ends_with(": no call needed\n") == (@points <= 0)
-  claim if @points > 0 {
-    result.ends_with(": {@points.with_noun("point")} to settle\n")
+  claim result.ends_with(": no call needed\n") == (@points(census) <= 0)
+  claim if @points(census) > 0 {
+    result.ends_with(": {@points(census).with_noun("point")} to settle\n")
   }
 
-  status = if @needs_call() { "{@points.with_noun("point")} to settle" } else { "no call needed" }
+  points = @points(census)
+  status = if points > 0 { "{points.with_noun("point")} to settle" } else { "no call needed" }
   "\n{"=".repeat(72)}\n{@heading}: {status}\n"
 }
 

@@ -4,9 +4,13 @@ import ./notation
 import ./settling
 import ./submission { Caps }
 
+fn small_census() -> Questionnaire {
+  notation.parse(`census "Title" question id "" text optional farm id question acres "" number`)
+}
+
 // Checks forms that are named 0, 1, 2 and so on.
 fn report_on(pairs_of_forms: [Str], log: Str = "") -> Report {
-  census = notation.parse(`census "" question id "" text optional farm id question acres "" number`)
+  census = small_census()
   caps = Caps { form_bytes: 10_000, parts: 20, part_bytes: 100 }
   var report = Report.new()
   for at, pairs in pairs_of_forms {
@@ -19,7 +23,7 @@ fn report_on(pairs_of_forms: [Str], log: Str = "") -> Report {
 }
 
 fn outline(report: Report) -> List<Text> {
-  report.text("Title").lines().filter_map(line => {
+  report.text(small_census()).lines().filter_map(line => {
     if line.starts_with("Farm ") or line.starts_with("Form: ") { some("{line}") } else { none }
   })
 }
@@ -40,7 +44,7 @@ test "a closed point isn't counted, and is no reason to call" {
   report = report_on(["id=A", "id=B", "id=B"], "0,accept,Q2,Won't say\n1,accept,Q2,No reply")
   expect outline(report)
     == ["Farm B: 1 point to settle", "Form: 1", "Form: 2", "Farm A: no call needed", "Form: 0"]
-  expect report.totals().calls == 1
+  expect report.totals(small_census()).calls == 1
 }
 
 test "forms with no id aren't taken for the same farm" {
@@ -49,12 +53,12 @@ test "forms with no id aren't taken for the same farm" {
 }
 
 test "the cover accounts for every file" {
-  expect Report.new().text("Title")
+  expect Report.new().text(small_census())
     == "Title\n0 files: 0 checked, 0 set aside.\n0 farms: 0 to call.\n"
 
   var report = report_on(["id=A acres=1", "id=A", "id=B acres=2"])
   report.add_set_aside("big\nfile", :too_large(2000))
-  expect report.cover("Title") == """
+  expect report.cover(small_census()) == """
     Title
     4 files: 3 checked, 1 set aside.
     2 farms: 1 to call.
@@ -77,15 +81,24 @@ table Id    | written: Str | farm: Str {
   dash      | "-"          | ""
 }
 
-data Sent { id: Id, is_blank: Bool }
+// Ways to answer `acres`. `amount` is none if there's nothing to compare.
+table Acres  | written: Str | amount: Int? {
+  blank      | ""           | none
+  unclear    | "lots"       | none
+  zero       | "0"          | 0
+  zero_point | "0.0"        | 0
+  five       | "5"          | 5
+}
+
+data Sent { id: Id, acres: Acres }
 type Folder = List<Sent> where it.size <= 8
 
 test "forms are gathered as a clerk would gather them by hand" (folder: Folder) {
-  census = notation.parse(`census "" question id "" text optional farm id question acres "" number`)
+  census = small_census()
   caps = Caps { form_bytes: 10_000, parts: 20, part_bytes: 100 }
   var report = Report.new(), piles = List<List<Size>>()
   for at, sent in folder {
-    saved = form_with(["id={sent.id.written}", if sent.is_blank { "acres=" } else { "acres=0" }])
+    saved = form_with(["id={sent.id.written}", "acres={sent.acres.written}"])
     report.add_checked(census, "{at}", forms.check(census, saved, caps))
 
     same_farm = piles.find_where(pile => folder[pile[0]].id.farm == sent.id.farm)
@@ -100,7 +113,8 @@ test "forms are gathered as a clerk would gather them by hand" (folder: Folder) 
   for pile in piles {
     id = folder[pile[0]].id
     name = if id.farm == "" { "with no id" } else { id.written.trim() }
-    points = pile.count(at => folder[at].is_blank)
+    amounts = pile.filter_map(at => folder[at].acres.amount)
+    points = pile.size - amounts.size + (if amounts.min() == amounts.max() { 0 } else { 1 })
     files = pile.map(at => "Form: {at}")
     if points == 0 {
       others += ["Farm {name}: no call needed"] + files
@@ -111,7 +125,7 @@ test "forms are gathered as a clerk would gather them by hand" (folder: Folder) 
 
   expect outline(report) == to_call + others
   calls = to_call.count(line => line.starts_with("Farm "))
-  expect report.text("").lines()[2] == "{piles.size.with_noun("farm")}: {calls} to call."
+  expect report.text(census).lines()[2] == "{piles.size.with_noun("farm")}: {calls} to call."
 }
 
 test reason {
@@ -143,7 +157,7 @@ test "what's written in a skipped question changes nothing that's printed" {
       report.add_checked(census, "{at}", forms.check(census, saved, caps))
     }
 
-    report.text("")
+    report.text(census)
   })
 
   expect texts[1] == texts[0]
@@ -167,7 +181,7 @@ test "no value, field or file goes unnamed, however many there are or however lo
   report.add_checked(census, files[0], forms.check(census, saved, caps))
   report.add_set_aside(files[1], :cut_short)
 
-  text = report.text("")
+  text = report.text(census)
   for name in values + fields + files { expect text.contains(name) }
 }
 
@@ -205,7 +219,7 @@ test "two spellings are one answer, and one farm, exactly when they mean the sam
       report.add_checked(census, pair, forms.check(census, form_with([pair]), caps))
     }
 
-    expect report.totals().farms == if is_same { 1 } else { 3 }
+    expect report.totals(census).farms == if is_same { 1 } else { 3 }
   }
 }
 
@@ -229,7 +243,7 @@ fn report_with(census: Questionnaire, first: [Text], second: [Text]) -> Text {
     report.add_checked(census, "{at}", forms.check(census, saved, caps))
   }
 
-  report.text("")
+  report.text(census)
 }
 
 test "spaces of any sort at either end of a value change nothing that's printed" {
