@@ -1,5 +1,6 @@
 #!/usr/bin/env python3
 """Runs the built program on thousands of forms, and on forms at and just over the default caps."""
+import itertools
 import os
 import subprocess
 
@@ -68,3 +69,21 @@ save("padded/invisible", form([("id", "F"), ("acres", 0)] + [("pump", "\u200b " 
 run = subprocess.run([os.environ["PROGRAM"], "rules", "padded"], capture_output=True, text=True)
 assert run.returncode == 0, run.stdout[:1000]
 assert run.stdout.splitlines()[1:3] == ["3 files: 3 checked, 0 set aside.", "1 farm: 0 to call."]
+
+# One farm with thousands of forms. The first ticks one option in nearly as many spellings as a form
+# has parts, and only the last two disagree with it, one of them by ten of the largest parts.
+save("rules", """census "Large"
+    question id "Farm" text farm id
+    question acres "Acres" number
+    question crops "Crops" any of sunflowers, maize""")
+os.mkdir("one-farm")
+spellings = ["".join(letters) for letters in itertools.product(*zip("sunflowers", "SUNFLOWERS"))]
+save("one-farm/!", form([("id", "F"), ("acres", 5)] + [("crops", s) for s in spellings[:998]]))
+for n in range(10_000):
+    save(f"one-farm/{n}", form([("id", "F"), ("acres", "5.0"), ("crops", "sunflowers")]))
+save("one-farm/y", form([("id", "F"), ("acres", 5), ("crops", "maize")]))
+save("one-farm/z", form([("id", "F"), ("crops", "sunflowers")] + [("acres", "6".zfill(99_900))] * 10))
+run = subprocess.run([os.environ["PROGRAM"], "rules", "one-farm"], capture_output=True, text=True)
+assert run.returncode == 0, run.stdout[:1000]
+assert run.stdout.splitlines()[5] == "Farm F: 2 points to settle", run.stdout[:1000]
+assert run.stdout.count(': "') == 2 * 10_003
