@@ -1,23 +1,35 @@
 // Finds the questions on which one farm's forms disagree, and writes the farm's points for them.
 import ./answers { Answer }
 import ./forms { CheckedForm }
+import ./pieces
 import ./questionnaire { Questionnaire }
 import ./route { Step }
 import ./sheet
 
-// What's kept of a form, to compare with its farm's others. A question goes by its position.
-pub data Replies { file_name: Text, by_question: Map<Size, Reply> = Map() }
+// What's kept of a form, to compare with its farm's others. It has an item for each question,
+// which is none if that answer isn't compared.
+pub data Replies { file_name: Text, by_question: List<Reply?> = [] }
 pub data Reply { answer: Answer, sent: List<Text> }
+
+fn Replies.to(self, question: Size) -> read Reply? {
+  if @by_question.get(question) is some(some(reply)) { reply } else { none }
+}
 
 pub fn replies_on(file_name: Str, form: CheckedForm) -> Replies {
   proved require form.sent.size == form.steps.size
-
-  var by_question = Map<Size, Reply>()
-  for at, step in form.steps {
-    if is_compared(step) {
-      by_question[at] = Reply { answer: step.answer, sent: form.sent[at] }
-    }
+  claim result.file_name == file_name
+  claim result.by_question.size == form.steps.size
+  claim every at, kept in result.by_question {
+    (kept is not none) == is_compared(form.steps[at])
+      and if kept is some(reply) {
+        reply.answer == form.steps[at].answer and reply.sent == form.sent[at]
+      }
   }
+
+  by_question = List.filled_by(form.steps.size, at => {
+    step = form.steps[at]
+    if is_compared(step) { some(Reply { answer: step.answer, sent: form.sent[at] }) } else { none }
+  })
 
   Replies { file_name, by_question }
 }
@@ -28,8 +40,27 @@ fn is_compared(step: Step) -> Bool {
   step.verdict == :applies and step.answer is :amount(_) | :choices(_)
 }
 
+// In the farmer's terms, nothing is compared unless they were to be asked it, and a blank never is.
+pub proof fn what_is_compared(census: Questionnaire, form: CheckedForm, at: Size) {
+  require form.fits(census), form.is_judged_by(census), at < census.questions.size
+  claim is_compared(form.steps[at])
+    == (census.questions[at].kind != :text
+      and route.is_asked(census.questions[at], form.steps[..at])
+      and form.steps[at].answer.is_clear())
+  claim if form.sent[at].all(value => answers.trim(value).is_empty()) {
+    not is_compared(form.steps[at])
+  }
+}
+
 // Returns the positions of the questions on which the forms disagree, in order.
 pub fn find(census: Questionnaire, farm: [Replies]) -> List<Size> {
+  claim every at: Size {
+    result.has(at) == (at < census.questions.size and two_differ(farm, at))
+  }
+
+  claim result.is_empty() == all_agree(census, farm)
+  claim every next in 1..result.size { result[next - 1] < result[next] }
+
   if farm.size < 2 { return [] }
 
   var found = List<Size>()
@@ -37,14 +68,20 @@ pub fn find(census: Questionnaire, farm: [Replies]) -> List<Size> {
     if disagree(farm, at) { found.push(at) }
   }
 
+  prove if found.size > 0 { found.has(found[0]) and two_differ(farm, found[0]) }
   found
 }
 
-pub spec fn two_differ(farm: [Replies], at: Size) -> Bool {
+pub spec fn all_agree(census: Questionnaire, farm: [Replies]) -> Bool {
+  opaque
+  every at in 0..census.questions.size { not two_differ(farm, at) }
+}
+
+spec fn two_differ(farm: [Replies], at: Size) -> Bool {
   any one in farm {
     any other in farm {
-      one.by_question.get(at) is some(first)
-        and other.by_question.get(at) is some(second)
+      one.to(at) is some(first)
+        and other.to(at) is some(second)
         and not mean_the_same(first.answer, second.answer)
     }
   }
@@ -61,11 +98,8 @@ spec fn mean_the_same(first: Answer, second: Answer) -> Bool {
 fn disagree(farm: [Replies], at: Size) -> Bool {
   claim result == two_differ(farm, at)
 
-  first = farm.first_where(form => form.by_question.has(at)) else return false
-  farm.any(form => {
-    form.by_question.get(at) is some(reply)
-      and not are_same(reply.answer, first.by_question[at].answer)
-  })
+  replies = farm.filter_map(form => form.to(at))
+  replies.any(reply => not are_same(reply.answer, replies[0].answer))
 }
 
 fn are_same(first: Answer, second: Answer) -> Bool {
@@ -76,18 +110,36 @@ fn are_same(first: Answer, second: Answer) -> Bool {
 }
 
 pub fn points(census: Questionnaire, farm: [Replies]) -> Text {
-  find(census, farm).map(at => point(census, farm, at)).join("")
+  claim every at in find(census, farm) { result.contains(point(census, farm, at)) }
+
+  // Forms that agree add nothing to their farm's sheet.
+  claim if all_agree(census, farm) { result == "" }
+
+  texts = find(census, farm).map(at => point(census, farm, at))
+  proof pieces.join_has_each(texts, "")
+  texts.join("")
 }
 
 fn point(census: Questionnaire, farm: [Replies], at: Size) -> Text {
   proved require at < census.questions.size
 
+  // It's always open, and quotes the question and every answer that was compared.
+  claim result.starts_with("[ ] ") and result.contains(sheet.wording(census, at))
+  claim every form in farm { result.contains(line(form, at)) }
+
   lines = farm.map(form => line(form, at))
+  proof pieces.join_has_each(lines, "")
   "[ ] DIFFERENT: the farm's forms disagree.\n" + sheet.wording(census, at) + lines.join("") + "\n"
 }
 
 // A form whose answer wasn't compared has no line.
 fn line(form: Replies, at: Size) -> Text {
-  reply = form.by_question.get(at) else return ""
+  claim result.is_empty() == (form.to(at) is none)
+  claim if form.to(at) is some(compared) {
+    result.contains(sheet.on_one_line(form.file_name))
+      and result.contains(sheet.quoted(compared.sent))
+  }
+
+  reply = form.to(at) else return ""
   "        {sheet.on_one_line(form.file_name)}: {sheet.quoted(reply.sent)}\n"
 }

@@ -29,7 +29,7 @@ pub type Report {
   claim every key, farm in @farms {
     farm.form_points == @files.filter(file => file.farm == key).sum(file => file.points)
   }
-  claim every key, farm in @farms { identical(farm.replies, replies_from(key, @files)) }
+  claim every key, farm in @farms { farm.replies == replies_from(key, @files) }
 
 // `farm` is none if the file was set aside. `text` is its sheet, or else its line on the cover.
 pub spec data File { name: Text, farm: FarmKey?, text: Text, points: Size, replies: Replies }
@@ -152,7 +152,7 @@ pub fn Report.text(self, census: Questionnaire) -> Text {
 // One of the farm's forms has an open point, or two of them disagree.
 spec fn has_a_point(census: Questionnaire, files: [File], farm: FarmKey) -> Bool {
   (any file in files { file.farm == farm and file.points > 0 })
-    or any at in 0..census.questions.size { differences.two_differ(replies_from(farm, files), at) }
+    or not differences.all_agree(census, replies_from(farm, files))
 }
 
 // Returns the sheets of the farms that need a call, or of those that don't.
@@ -192,7 +192,12 @@ fn Report.farms_where(self, census: Questionnaire, needs_call: Bool) -> List<Far
   // A farm is called exactly if one of its forms has an open point, or two of them disagree.
   claim result == @farms.keys().filter(key => has_a_point(census, @files, key) == needs_call)
 
-  prove every key, farm in @farms { farm.needs_call(census) == has_a_point(census, @files, key) }
+  prove every key, farm in @farms {
+    if farm.needs_call(census) returns _ {
+      farm.needs_call(census) == has_a_point(census, @files, key)
+    }
+  }
+
   @farms.keys().filter(key => @farms[key].needs_call(census) == needs_call)
 }
 
@@ -250,6 +255,7 @@ fn Farm.needs_call(self, census: Questionnaire) -> Bool { @points(census) > 0 }
 
 fn Farm.text(self, census: Questionnaire) -> Text {
   claim result.starts_with(@banner(census))
+  claim result.contains(differences.points(census, @replies))
   claim every form in @forms { result.contains(form) }
 
   var top = @banner(census)
@@ -267,6 +273,11 @@ fn Farm.banner(self, census: Questionnaire) -> Text {
   claim result.ends_with(": no call needed\n") == (@points(census) <= 0)
   claim if @points(census) > 0 {
     result.ends_with(": {@points(census).with_noun("point")} to settle\n")
+  }
+
+  // In particular, never if two of its forms disagree, whatever has been closed.
+  claim if not differences.all_agree(census, @replies) {
+    not result.ends_with(": no call needed\n")
   }
 
   points = @points(census)
