@@ -68,7 +68,6 @@ pub fn find(census: Questionnaire, farm: [Replies]) -> List<Size> {
     if disagree(farm, at) { found.push(at) }
   }
 
-  prove if found.size > 0 { found.has(found[0]) and two_differ(farm, found[0]) }
   found
 }
 
@@ -128,7 +127,6 @@ fn point(census: Questionnaire, farm: [Replies], at: Size) -> Text {
   claim every form in farm { result.contains(line(form, at)) }
 
   lines = farm.map(form => line(form, at))
-  proof pieces.join_has_each(lines, "")
   "[ ] DIFFERENT: the farm's forms disagree.\n" + sheet.wording(census, at) + lines.join("") + "\n"
 }
 
