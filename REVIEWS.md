@@ -70,3 +70,66 @@ Each was tried, and may be deliberate, but could hurt a user.
 - Size: 100,000 forms with a log of 200,000 rows took 4 s, and one farm of 50,000 forms 1.3 s. A chain of
   1,000 questions, and 1 MB of combining marks, took under a second each. With the caps raised, a 1.2 GB
   attachment took 7 s. Nothing crashed the splitter.
+
+## 2027-01-06, a second review, of commit 3d437cc
+The code hasn't changed, so the three bugs above still stand. This review looked at how the rules are read,
+which ids match, files' names, parts' headers and how the command is run. It found two more bugs, each seen
+in the built program. Both give a wrong "no call needed", but both need unusual input.
+
+### Bugs, worst first
+**1. If the rules' lines end in a bare CR, every rule after the first comment is dropped without a word.**
+
+    printf 'census "C"\rquestion acres "Acres?" number\r# A check\rconflict "Too large." if acres > 100\r'
+
+- Input: those rules, with the line ends of an old Mac text file, and one form whose `acres` is 200.
+- Right answer: the conflict is reported, or the rules are refused, as a log with a bare CR is. README.md
+  says that layout is free, and the same file without its comment does report the conflict.
+- What it did: "1 farm: 0 to call" and "no call needed", with exit code 0 and no warning.
+- The sample census does it too, if it's saved that way without its opening comment. 102.form, the dry farm
+  with a pump, gets "no call needed". The only hint is a note that `pump` and two more fields were ignored.
+
+**2. A farm id of kind `any of` names two farms if its options come in another order.**
+
+    census "C"
+    question farm "Plots" any of north, south farm id
+    question acres "A" number
+
+- Input: one form sends north and then south for `farm`, with 20 acres. The other sends south and then
+  north, with 200.
+- Right answer: one farm, with a DIFFERENT point on Q2. README.md says that forms with the same id share a
+  sheet, and that options are the same if the same ones are chosen, in any order.
+- What it did: "2 farms: 0 to call", with "no call needed" for "Farm north, south" and "Farm south, north".
+
+### For the owner to decide
+Each was tried, and may be deliberate, but could hurt a user.
+1. **Some ordinary forms can't be described in the rules, and README.md doesn't say so.** The options
+   `maïs`, `n/a`, `10+` and `sweet potato` are refused, and quoting doesn't help. So are the fields `año`
+   and `_x`, and a number with a comma, as in `to 100,000`, which is how a sheet prints it. The exit code is
+   2, but most of the errors only say "expected `section`, `question` or `conflict`".
+2. **Ids that a clerk would read as one can make two farms,** so their 20 and 200 acres get "no call
+   needed". It happens with "A 1" if one form has a no-break space or two spaces inside, and with "A1" if
+   one ends in a direction mark. The Turkish "IŞIK-7" and "Işık-7" do it too, though NOTES.md says that ids
+   match in any case.
+3. **A log can't always name a file as its sheet does.** If `peña.form` has its ñ as two characters on disk,
+   a row with the usual one gets "peña.form isn't in the folder". If the name is in Latin-1, the sheet shows
+   `pe�a.form`, and a row with either spelling is unused.
+4. **One more kind of damage is checked as whole.** If a part loses the empty line after its headers, an
+   answer that has a colon and ends in a line break is read as blank. With "Kestrel: 3-inch diesel" as its
+   pump, 102.form then gets "no call needed". This is README.md's gap of damage that leaves a well-formed form.
+5. **In a ruled-out number question, "0½" and "l0" (with the letter l) get no call,** while a zero in another
+   script, "０" or "٠", gets one.
+6. **A large census with long sums is slow.** This one had three pages of 100 questions. Each later page was
+   under `only if` the sum of the page before is over 0, and each question on the second also under its own
+   on the first. 10,000 forms of zeros, with no points, took 98 s. With pages of 30 they took 6 s.
+
+### Also tried, with nothing found
+- Rules with CRLF, `#` inside quotes, options that look like keywords, and ranges with six decimal places.
+- Parts in quoted-printable, with folded headers or an encoded field name, and an empty upload. Line
+  separators and terminal controls in an answer or a file's name never broke a line of the sheet.
+- A run of 60,000 forms, paused for 70 s while one was removed, one cut short and one replaced by a link.
+  Just those three were set aside.
+- The program and the folder reached by links, the rules and the log from pipes, an empty folder, closed
+  standard streams, no main.foreign, and the largest caps.
+- Size: 100,000 files set aside with 200,000 unused rows, a row of 500,000 cells followed by a million empty
+  rows, and 1,000 changes and accepts on one form each took under a second. 2,000 forms of 1,000 answers
+  took 12 s.
