@@ -1686,3 +1686,43 @@ test "so does any change or two after every point is accepted" with scenarios {
     }
   })
 }
+
+const too_large = """
+  census "C"
+  question farm "Farm number" text farm id
+  question acres "Acres?" number
+  # A check
+  conflict "Too large." if acres > 100
+
+  """
+
+test "a second log stops the run, so that the first isn't dropped" with scenarios {
+  with_tool(() => {
+    write_file("census.rules", too_large)
+    save_forms(["farm=A|acres=20", "farm=B|acres=20"])
+    write_file("mon.csv", "a.form,change,Q2,999\n")
+    write_file("tue.csv", "b.form,change,Q2,30\n")
+    run = run_command("census.rules sent --calls mon.csv --calls tue.csv")
+    expect run.exit_code == 2 and run.stdout == ""
+    expect run.stderr.contains("--calls was given twice")
+  })
+}
+
+test "so does any option that's given twice, even with the same value" with scenarios {
+  with_tool(() => {
+    write_file("1000", "")  // This makes 1000 a good value for every option.
+    options = run_command("--help").stdout.lines().filter_map(line => {
+      if line.starts_with("  --") { some("{line.trim().cut(' ').0}") } else { none }
+    })
+
+    expect options.has("--calls") and options.has("--max-parts")
+    for option in options {
+      expect run_command("rules forms {option} 1000").exit_code == 0
+      for first in ["{option} 1000", "{option}=1000"] {
+        run = run_command("{first} rules forms {option} 1000")
+        expect run.exit_code == 2 and run.stdout == ""
+        expect run.stderr.contains("{option} was given twice")
+      }
+    }
+  })
+}
