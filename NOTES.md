@@ -67,6 +67,7 @@
 - When forms are compared, a 0 or an option such as "no" or "none" on the route is an answer like any other.
 - A farm id or a contact that was skipped isn't used. One that's ruled out, or whose route is unknown,
   still is.
+- `--help` prints the help as soon as it's reached, so giving it twice is no error.
 - Sheets that need a call come first, and otherwise they're in the order of their files' names.
 - A sheet shows every value of an answer that it quotes, and up to 160 columns of each, on one line,
   with control characters replaced. A file's name is never shortened.

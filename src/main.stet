@@ -183,7 +183,7 @@ fn run(options: Options) {
 }
 
 fn main() -> u8 {
-  options = cli.read<Options>("census-check") catch e { return cli.report(e) }
+  options = cli.read<Options>("census-check", reject_repeats: true) catch e { return cli.report(e) }
   run(options) catch failure {
     return io.report(failure.exit_code, "census-check: {system.unquoted_line(failure.message)}")
   }
