@@ -1726,3 +1726,39 @@ test "so does any option that's given twice, even with the same value" with scen
     }
   })
 }
+
+test "the rules give the same sheets whichever line end they have" with scenarios {
+  with_tool(() => {
+    census = too_large.replace("\n", each("\n", "\r\n", "\r"))
+    expect sheets_for(census, ["farm=A|acres=200", "farm=B|acres=20"]) == """
+      C
+      2 files: 2 checked, 0 set aside.
+      2 farms: 1 to call.
+
+      ========================================================================
+      Farm A: 1 point to settle
+      Form: a.form
+
+      [ ] CONFLICT: Too large.
+            Q2 Acres?
+              Answered: "200"
+
+      ========================================================================
+      Farm B: no call needed
+      Form: b.form
+
+      """
+  })
+}
+
+test "a mistake's place counts each kind of line end once" with scenarios {
+  with_tool(() => {
+    write_file(
+      "census.rules",
+      "census \"C\"\r\n# The farm\rquestion acres \"Acres?\" number\n# A check\r"
+        + "conflict \"Too large.\" if acers > 100\r",
+    )
+    expect run_command("census.rules forms")
+      == stopped_by("census.rules:5:26: no earlier question is named `acers`")
+  })
+}
