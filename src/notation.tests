@@ -143,3 +143,55 @@ test "damaged rules are refused, or name only earlier questions" (
     }
   }
 }
+
+table LineEnd | text: Str {
+  lf          | "\n"
+  crlf        | "\r\n"
+  cr          | "\r"
+}
+
+// Characters at which some other programs end a line.
+table Lookalike       | text: Str {
+  vertical_tab        | "\u{b}"
+  form_feed           | "\u{c}"
+  record_separator    | "\u{1e}"
+  next_line           | "\u{85}"
+  line_separator      | "\u{2028}"
+  paragraph_separator | "\u{2029}"
+}
+
+type Line = empty | comment | rule | rule_and_comment | typo | open_quote
+type Lines = List<(Line, Lookalike, LineEnd)> where it.size <= 8
+
+test "a line ends at LF, CRLF or a lone CR, in any mix, and at nothing else" (lines: Lines) {
+  var rules = "census \"\" question a \"\" number\n", number = 2
+  var messages = List<Text>(), mistakes = List<(Int, Int)>()
+  for (line, lookalike, end) in lines {
+    // This LF would only make a CRLF of the last line's end.
+    if line == :empty and end == :lf and rules.ends_with("\r") { continue }
+
+    message = "{number}{lookalike.text}#"
+    rule = "conflict \"{message}\" if a > 0"
+    rules.add(match line {
+      :empty => ""
+      :comment => "#{lookalike.text}{rule}"
+      :rule => rule
+      :rule_and_comment => "{rule} #{lookalike.text}{rule}"
+      :typo => "conflict \"{lookalike.text}\" if b > 0"
+      :open_quote => "conflict \"{lookalike.text}"
+    })
+
+    rules.add(end.text)
+
+    if line is :rule | :rule_and_comment { messages.push(message) }
+    if line == :typo { mistakes.push((number, 17)) }
+    if line == :open_quote { mistakes.push((number, 12)) }
+    number += 1
+  }
+
+  if mistakes.first() is some((line, column)) {
+    expect parse(rules) fails scan.ParseError { line, column, .. }
+  } else {
+    expect parse(rules).conflicts.map(conflict => conflict.message) == messages
+  }
+}
