@@ -31,6 +31,7 @@
 16. A farm with a DIFFERENT point is never marked "no call needed".
 17. Comparing a farm's forms changes no form's own part of the sheet, and nothing on the sheet of a farm
     whose forms agree.
+18. The same rules give the same sheets, whether their lines end in LF, CRLF or a lone CR.
 
 ## Other rules
 - The spaces are Unicode's white space, and the invisible U+200B, U+2060 and U+FEFF. They're dropped

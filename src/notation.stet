@@ -25,8 +25,10 @@ type Section { title: Text, gates: List<Gate> }
 pub fn parse(text: Str) -> Questionnaire {
   claim if succeeds { result.is_well_formed() }
 
+  // A Scanner only ends a line at LF.
+  rules = text.trim_prefix("\u{feff}").replace("\r\n", "\n").replace("\r", "\n")
   var parser = Parser {
-    input: scan.new(text.trim_prefix("\u{feff}"), scan.Comments { line: "#" }),
+    input: scan.new(rules, scan.Comments { line: "#" }),
     census: Questionnaire { title: "" },
   }
 
