@@ -1762,3 +1762,101 @@ test "a mistake's place counts each kind of line end once" with scenarios {
       == stopped_by("census.rules:5:26: no earlier question is named `acers`")
   })
 }
+
+const just_acres = """
+  census "C"
+  question farm "Farm number" text farm id
+  question acres "Acres?" number
+  """
+
+test "a row that could mean two files changes neither, even if it matches one exactly"
+    with scenarios {
+  with_tool(() => {
+    write_file("sent/ a.form", form_of("farm=A1 acres="))
+    write_file("sent/a.form", form_of("farm=B acres=20"))
+    write_file("sent/c.form", form_of("farm=C acres="))
+    log = "\" a.form\",change,Q2,999\na.form,change,Q2,30\nc.form,change,Q2,7\n"
+    run = run_with_calls(log, just_acres)
+    expect run.stdout == """
+      C
+      3 files: 3 checked, 0 set aside.
+      3 farms: 1 to call.
+
+      CALLS NOT USED
+        row 1: a.form could mean more than one file
+        row 2: a.form could mean more than one file
+
+      ========================================================================
+      Farm A1: 1 point to settle
+      Form:  a.form
+
+      [ ] MISSING: a required question was left blank.
+            Q2 Acres?
+              Expected: a number from 0 up
+          Asked of every farm.
+
+      ========================================================================
+      Farm B: no call needed
+      Form: a.form
+
+      ========================================================================
+      Farm C: no call needed
+      Form: c.form
+
+      Changed by phone:
+            Q2 Acres?
+              Was: (blank)
+              Now: "7"
+
+      """
+    expect run.exit_code == 1
+  })
+}
+
+test "a row reaches a name with spaces at its ends, unless a set-aside file matches too"
+    with scenarios {
+  with_tool(() => {
+    write_file("sent/ a.form", form_of("farm=A acres="))
+    write_file("sent/b.form ", form_of("farm=B acres="))
+    write_file("sent/c.form", form_of("farm=C acres=5"))
+    write_file("sent/c.form ", form_of("farm=X").trim_suffix("\r\n--XyZ--\r\n"))
+    log = "\" a.form\",change,Q2,999\nb.form,accept,Q2,Declined\nc.form,change,Q2,6\n"
+    run = run_with_calls(log, just_acres)
+    expect run.stdout == """
+      C
+      4 files: 3 checked, 1 set aside.
+      3 farms: 0 to call.
+
+      SET ASIDE, AND NOT CHECKED
+        c.form : damaged: it's cut short
+
+      CALLS NOT USED
+        row 3: c.form could mean more than one file
+
+      ========================================================================
+      Farm A: no call needed
+      Form:  a.form
+
+      Changed by phone:
+            Q2 Acres?
+              Was: (blank)
+              Now: "999"
+
+      ========================================================================
+      Farm B: no call needed
+      Form: b.form\u{20}
+
+      [x] MISSING: a required question was left blank.
+            Q2 Acres?
+              Expected: a number from 0 up
+          Asked of every farm.
+          Accepted: "Declined"
+
+      ========================================================================
+      Farm C: no call needed
+      Form: c.form
+
+      """
+    expect run.exit_code == 1
+  })
+}
