@@ -18,6 +18,11 @@ pub spec fn Call.fits(self, census: Questionnaire) -> Bool {
   if @action is :change(at, _) { at < census.questions.size }
 }
 
+// Of all the files in the folder, this one and no other has the name in the row's cell.
+pub spec fn Call.names_only(self, file: Text, folder: [Text]) -> Bool {
+  folder.filter(name => answers.trim(name) == @file_name) == [file]
+}
+
 pub data BadRow { row: Size, mistake: Mistake }
 
 pub type Mistake =

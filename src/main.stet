@@ -91,7 +91,7 @@ fn check_folder(
       and last settling.settle(applied, before_calls, rows) returned settled
       and applied == census
       and before_calls == found
-      and rows == log.filter(call => call.file_name == name)
+      and rows == log.filter(call => call.names_only(name, names))
       and settled.form == form
   }
 

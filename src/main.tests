@@ -1860,3 +1860,60 @@ test "a row reaches a name with spaces at its ends, unless a set-aside file matc
     expect run.exit_code == 1
   })
 }
+
+// Ways to write a file's name. `bare` is what's left without the spaces at its ends.
+table Name  | written: Str      | bare: Str {
+  plain     | "a.form"          | "a.form"
+  before    | " a.form"         | "a.form"
+  after     | "a.form\u{a0} "   | "a.form"
+  invisible | "\u{200b}a.form"  | "a.form"
+  capital   | "A.form"          | "A.form"
+  inside    | "a .form"         | "a .form"
+  other     | "b.form"          | "b.form"
+  around    | " b.form\u{feff}" | "b.form"
+}
+
+type Entry = whole | cut | folder
+type Entries = List<(Name, Entry)> where it.size <= 5
+type Cells = List<Name> where it.size <= 6
+
+test "a row changes the one file that it names, or else is listed" (entries: Entries, cells: Cells)
+    with scenarios {
+  with_tool(() => {
+    files = Map.of_pairs(entries)
+    write_file("sent/stranger", form_of("farm=stranger acres=0"))
+    for name, entry in files {
+      form = form_of("farm={name.name} acres=0")
+      path = "sent/{name.written}" + if entry == :folder { "/inner" } else { "" }
+      write_file(path, if entry == :cut { form[..100] } else { form[..] })
+    }
+
+    var log = "", unused = List<Text>(), changed = Map<Text, Int>()
+    for at, cell in cells {
+      log.add("\"{cell.written}\",change,Q2,{at + 1}\n")
+      row = "  row {at + 1}: {cell.bare}"
+      match files.keys().filter(name => name.bare == cell.bare) {
+        [] => unused.push("{row} isn't in the folder")
+        [name] if files[name] == :whole => changed[name.name] = at + 1
+        [_] => unused.push("{row} was set aside")
+        else => unused.push("{row} could mean more than one file")
+      }
+    }
+
+    run = run_with_calls(log, just_acres)
+    listed = run.stdout.lines().filter(line => line.starts_with("  row "))
+    expect listed.map(line => copy line) == unused
+    is_all_used = unused.is_empty() and files.all((_, entry) => entry == :whole)
+    expect run.exit_code == if is_all_used { 0 } else { 1 }
+
+    expect run.stdout.count("Changed by phone:") == changed.size
+    for name, entry in files {
+      change = changed.get(name.name).map(acres => {
+        "\nChanged by phone:\n      Q2 Acres?\n        Was: \"0\"\n        Now: \"{acres}\"\n"
+      })
+
+      form = "Farm {name.name}: no call needed\nForm: {sheet.on_one_line(name.written)}\n"
+      expect run.stdout.contains(form + (change else "")) == (entry == :whole)
+    }
+  })
+}
