@@ -27,7 +27,8 @@
 12. Spaces at either end of a value never change a sheet.
 13. A form with changes has exactly the points that it would have if the farmer had written those answers.
 14. A point is only closed by accepting that very point. If what it quotes has changed since, it's open.
-15. No row of the log of calls gets a set-aside form checked, or touches another form's answers or points.
+15. No row of the log of calls gets a set-aside form checked, or touches a form that it doesn't name, or
+    that it can't tell from another.
 16. A farm with a DIFFERENT point is never marked "no call needed".
 17. Comparing a farm's forms changes no form's own part of the sheet, and nothing on the sheet of a farm
     whose forms agree.
@@ -74,7 +75,10 @@
   with control characters replaced. A file's name is never shortened.
 
 ### The log of calls
-- A file's name, an action and a question have to match exactly, so `Change`, `q7` and `Q07` stop the run.
+- An action and a question have to match exactly, so `Change`, `q7` and `Q07` stop the run. A file's name
+  has to as well, apart from the spaces at its ends, which are the same ones as for a value.
+- A subfolder or a link counts among the names that a row could mean. No row can name a file whose name is
+  all spaces.
 - The CSV is strict. A quote inside an unquoted cell, a space outside a cell's quotes, or a CR with no LF
   stops the run. A line break inside quotes doesn't begin a row.
 - Every row is checked for mistakes, even one whose form is absent or set aside.

@@ -20,7 +20,49 @@ pub spec fn Call.fits(self, census: Questionnaire) -> Bool {
 
 // Of all the files in the folder, this one and no other has the name in the row's cell.
 pub spec fn Call.names_only(self, file: Text, folder: [Text]) -> Bool {
-  folder.filter(name => answers.trim(name) == @file_name) == [file]
+  @files_named(folder) == [file]
+}
+
+spec fn Call.files_named(self, folder: [Text]) -> List<Text> {
+  folder.filter(name => answers.trim(name) == @file_name)
+}
+
+// The rows of a log, sorted by which files they name.
+pub data Addressed {
+  by_file: Map<Text, List<Call>> = Map(),
+  to_no_file: List<Call> = [],
+  to_several: List<Call> = [],
+}
+
+// A file has the rows that name only it, in order, and each other row is kept with its reason.
+pub spec fn Addressed.is_from(self, log: [Call], folder: [Text]) -> Bool {
+  (every file in folder {
+    (@by_file.get(file) else []) == log.filter(call => call.names_only(file, folder))
+  })
+    and @to_no_file == log.filter(call => call.files_named(folder).is_empty())
+    and @to_several == log.filter(call => call.files_named(folder).size > 1)
+}
+
+// A cell has been trimmed, so it can't tell apart names that only differ in the spaces at their
+// ends.
+pub fn address(log: [Call], folder: [Text]) -> Addressed {
+  claim result.is_from(log, folder)
+
+  files_by_cell = folder.group_by(name => copy answers.trim(name))
+  var addressed = Addressed {}
+  for done, call in log {
+    invariant addressed.is_from(log[..done], folder)
+
+    files: [Text] = files_by_cell.get(call.file_name) else []
+    prove files == call.files_named(folder)
+    match files {
+      [] => addressed.to_no_file.push(call)
+      [file] => addressed.by_file.get_or_insert(file, []).push(call)
+      else => addressed.to_several.push(call)
+    }
+  }
+
+  addressed
 }
 
 pub data BadRow { row: Size, mistake: Mistake }

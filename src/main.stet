@@ -99,14 +99,14 @@ fn check_folder(
   claim result.files.count(file => file.farm is not none)
     == forms.check.calls.count(call => call.result is not none)
 
-  rows_by_file = log.group_by(call => call.file_name)
+  addressed = calls.address(log, names)
   var report = Report.new()
   for at, name in names {
     invariant report.files.map(file => file.name) == names[..at]
     invariant report.files.count(file => file.farm is not none)
       == forms.check.calls.count(call => call.result is not none)
 
-    rows: [Call] = rows_by_file.get(name) else []
+    rows: [Call] = addressed.by_file.get(name) else []
     form = forms.check(census, read_form(folder, name, caps.form_bytes), caps) catch refusal {
       report.add_set_aside(name, refusal)
       report.add_unused(rows, :set_aside)
@@ -118,8 +118,8 @@ fn check_folder(
     report.add_unused(settled.unmatched, :no_such_point)
   }
 
-  in_folder = Set.of(names)
-  report.add_unused(log.filter(call => not in_folder.has(call.file_name)), :not_in_folder)
+  report.add_unused(addressed.to_no_file, :not_in_folder)
+  report.add_unused(addressed.to_several, :several_files)
   report
 }
 

@@ -39,6 +39,7 @@ pub data UnusedCall { row: Size, file_name: Text, why: WhyUnused }
 pub table WhyUnused | words: Str {
   set_aside         | "was set aside"
   not_in_folder     | "isn't in the folder"
+  several_files     | "could mean more than one file"
   no_such_point     | "has no such point"
 }
 

@@ -87,3 +87,15 @@ run = subprocess.run([os.environ["PROGRAM"], "rules", "one-farm"], capture_outpu
 assert run.returncode == 0, run.stdout[:1000]
 assert run.stdout.splitlines()[5] == "Farm F: 2 points to settle", run.stdout[:1000]
 assert run.stdout.count(': "') == 2 * 10_003
+
+# Thousands of files whose names only differ in their spaces, and many rows that could mean any.
+os.mkdir("spaced")
+for n in range(10_000):
+    save(f"spaced/{' ' * (n // 100)}a{' ' * (n % 100)}", form([("id", n), ("acres", 5)]))
+save("spaced/ b ", form([("id", "B"), ("acres", 5)]))
+save("calls.csv", "a,change,Q3,maize\n" * 100_000 + "b,change,Q3,maize\n")
+command = [os.environ["PROGRAM"], "rules", "spaced", "--calls", "calls.csv"]
+run = subprocess.run(command, capture_output=True, text=True)
+assert run.stderr == "census-check: 100,000 calls not used\n", run.stderr
+assert run.stdout.count(": a could mean more than one file\n") == 100_000
+assert run.stdout.count("Changed by phone") == 1 and "Farm B: no call needed" in run.stdout
