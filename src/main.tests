@@ -1917,3 +1917,120 @@ test "a row changes the one file that it names, or else is listed" (entries: Ent
     }
   })
 }
+
+const registered_only = """
+  census "C"
+  question registered "Registered?" yes/no optional
+  question farm "Farm number" text farm id ask if registered is yes
+  question acres "Acres?" number
+  """
+
+test "an id of unknown route joins no forms, until a change puts it on the route" with scenarios {
+  with_tool(() => {
+    save_forms([
+      "farm=skip|acres=20",
+      "farm=skip|acres=200",
+      "registered=yes|farm=F1|acres=30",
+      "farm=F1|acres=40",
+      "farm=f1|acres=50",
+    ])
+    run = run_with_calls("e.form,change,Q1,yes\n", registered_only)
+    expect run.stdout == """
+      C
+      5 files: 5 checked, 0 set aside.
+      4 farms: 1 to call.
+
+      ========================================================================
+      Farm F1: 1 point to settle
+      This farm has 2 forms. Each was checked by itself.
+
+      [ ] DIFFERENT: the farm's forms disagree.
+            Q3 Acres?
+              c.form: "30"
+              e.form: "50"
+
+      Form: c.form
+
+      ------------------------------------------------------------------------
+      Form: e.form
+
+      Changed by phone:
+            Q1 Registered?
+              Was: (blank)
+              Now: "yes"
+
+      ========================================================================
+      Farm skip: no call needed
+      Form: a.form
+
+      Not checked, since a blank or unclear answer leaves the route unknown: Q2
+
+      ========================================================================
+      Farm skip: no call needed
+      Form: b.form
+
+      Not checked, since a blank or unclear answer leaves the route unknown: Q2
+
+      ========================================================================
+      Farm F1: no call needed
+      Form: d.form
+
+      Not checked, since a blank or unclear answer leaves the route unknown: Q2
+
+      """
+    expect run.exit_code == 0
+  })
+}
+
+test "a ruled-out id joins no forms, whether its conflict is open or closed" with scenarios {
+  with_tool(() => {
+    stranger = "registered=no|farm=not registered"
+    save_forms(["{stranger}|acres=20", "{stranger}|acres=200", "{stranger}|acres=5"])
+    log = "a.form,accept,Q2,Has no number\nb.form,accept,Q2,Has no number\n"
+    run = run_with_calls(log, registered_only.replace("ask if", "only if"))
+    conflict = """
+      CONFLICT: an earlier answer rules this one out.
+            Q2 Farm number
+              Answered: "not registered"
+          Ruled out by:
+            Q1 Registered?
+              Answered: "no"
+      """
+    expect run.stdout == """
+      C
+      3 files: 3 checked, 0 set aside.
+      3 farms: 1 to call.
+
+      ========================================================================
+      Farm not registered: 1 point to settle
+      Form: c.form
+
+      [ ] {conflict}
+
+      ========================================================================
+      Farm not registered: no call needed
+      Form: a.form
+
+      [x] {conflict}
+          Accepted: "Has no number"
+
+      ========================================================================
+      Farm not registered: no call needed
+      Form: b.form
+
+      [x] {conflict}
+          Accepted: "Has no number"
+
+      """
+    expect run.exit_code == 0
+  })
+}
+
+test "a change that takes an id off the route parts its form from the farm" with scenarios {
+  with_tool(() => {
+    save_forms(["registered=yes|farm=F1|acres=30", "registered=yes|farm=F1|acres=40"])
+    run = run_with_calls("b.form,change,Q1", registered_only)
+    expect run.stdout.lines()[2] == "2 farms: 0 to call."
+    expect run.stdout.count("Farm F1: no call needed") == 2
+  })
+}
