@@ -5,6 +5,7 @@ import ./differences { Replies }
 import ./forms { CheckedForm }
 import ./pieces
 import ./questionnaire { Questionnaire }
+import ./route
 import ./sheet { on_one_line, shown }
 import ./submission { Refusal }
 
@@ -99,6 +100,23 @@ fn farm_of(census: Questionnaire, file_name: Str, form: CheckedForm) -> (FarmKey
   match form.farm_id(census) {
     some(id) => (FarmKey.id(id.meaning), "Farm {shown(id.written)}")
     none => (FarmKey.file(file_name), "Farm with no id")
+  }
+}
+
+// Whatever is written in an id off the route, that form shares a sheet with no other file's. So it
+// can't change another form's sheet, or be compared with it.
+pub proof fn only_an_id_on_the_route_joins_forms(
+  census: Questionnaire,
+  name: Str,
+  form: CheckedForm,
+  other_name: Str,
+  other: CheckedForm,
+) {
+  require form.fits(census), form.is_judged_by(census), other.fits(census), name != other_name
+  claim if farm_of(census, name, form).0 == farm_of(census, other_name, other).0 {
+    any at, question in census.questions {
+      question.is_farm_id and route.is_asked(question, form.steps[..at])
+    }
   }
 }
 

@@ -22,8 +22,8 @@ fn report_on(pairs_of_forms: [Str], log: Str = "") -> Report {
   report
 }
 
-fn outline(report: Report) -> List<Text> {
-  report.text(small_census()).lines().filter_map(line => {
+fn outline(report: Report, census: Questionnaire = small_census()) -> List<Text> {
+  report.text(census).lines().filter_map(line => {
     if line.starts_with("Farm ") or line.starts_with("Form: ") { some("{line}") } else { none }
   })
 }
@@ -90,19 +90,47 @@ table Acres  | written: Str | amount: Int? {
   five       | "5"          | 5
 }
 
-data Sent { id: Id, acres: Acres }
+// Where the id stands on a form's route, and the earlier answer that puts it there.
+table Standing | written: Str {
+  asked        | "listed"
+  skipped      | "spared"
+  ruled_out    | "unlisted"
+  unknown      | ""
+}
+
+data Sent { id: Id, acres: Acres, standing: Standing }
 type Folder = List<Sent> where it.size <= 8
 
 test "forms are gathered as a clerk would gather them by hand" (folder: Folder) {
-  census = small_census()
+  expect_gathered_by_hand(folder.map(sent => Sent { ..sent, standing: :asked }))
+}
+
+test "so are forms whose ids may be off the route" (folder: Folder) {
+  expect_gathered_by_hand(folder)
+}
+
+fn expect_gathered_by_hand(folder: [Sent]) {
+  census = notation.parse("""
+    census "Title"
+    question register "" one of listed, spared, unlisted optional
+    question id "" text optional farm id ask if register is listed only if register is not unlisted
+    question acres "" number
+    """)
   caps = Caps { form_bytes: 10_000, parts: 20, part_bytes: 100 }
   var report = Report.new(), piles = List<List<Size>>()
   for at, sent in folder {
-    saved = form_with(["id={sent.id.written}", "acres={sent.acres.written}"])
+    saved = form_with([
+      "register={sent.standing.written}",
+      "id={sent.id.written}",
+      "acres={sent.acres.written}",
+    ])
     report.add_checked(census, "{at}", forms.check(census, saved, caps))
 
-    same_farm = piles.find_where(pile => folder[pile[0]].id.farm == sent.id.farm)
-    if sent.id.farm != "" and same_farm is some(pile) {
+    same_farm = piles.find_where(pile => {
+      folder[pile[0]].standing == :asked and folder[pile[0]].id.farm == sent.id.farm
+    })
+
+    if sent.standing == :asked and sent.id.farm != "" and same_farm is some(pile) {
       piles[pile].push(at)
     } else {
       piles.push([at])
@@ -111,10 +139,11 @@ test "forms are gathered as a clerk would gather them by hand" (folder: Folder) 
 
   var to_call = List<Text>(), others = List<Text>()
   for pile in piles {
-    id = folder[pile[0]].id
-    name = if id.farm == "" { "with no id" } else { id.written.trim() }
+    Sent { id, standing, .. } = folder[pile[0]]
+    name = if id.farm == "" or standing == :skipped { "with no id" } else { id.written.trim() }
     amounts = pile.filter_map(at => folder[at].acres.amount)
-    points = pile.size - amounts.size + (if amounts.min() == amounts.max() { 0 } else { 1 })
+    var points = pile.size - amounts.size + (if amounts.min() == amounts.max() { 0 } else { 1 })
+    if standing == :ruled_out and id.farm != "" { points += 1 }
     files = pile.map(at => "Form: {at}")
     if points == 0 {
       others += ["Farm {name}: no call needed"] + files
@@ -123,7 +152,7 @@ test "forms are gathered as a clerk would gather them by hand" (folder: Folder) 
     }
   }
 
-  expect outline(report) == to_call + others
+  expect outline(report, census) == to_call + others
   calls = to_call.count(line => line.starts_with("Farm "))
   expect report.text(census).lines()[2] == "{piles.size.with_noun("farm")}: {calls} to call."
 }
