@@ -33,6 +33,8 @@
 17. Comparing a farm's forms changes no form's own part of the sheet, and nothing on the sheet of a farm
     whose forms agree.
 18. The same rules give the same sheets, whether their lines end in LF, CRLF or a lone CR.
+19. What's written in a farm id off the route never changes another form's sheet, or gets a farm a
+    DIFFERENT point.
 
 ## Other rules
 - The spaces are Unicode's white space, and the invisible U+200B, U+2060 and U+FEFF. They're dropped
@@ -68,7 +70,7 @@
   or "—". It then has a sheet to itself.
 - When forms are compared, a 0 or an option such as "no" or "none" on the route is an answer like any other.
 - A farm id or a contact that was skipped isn't used. One that's ruled out, or whose route is unknown,
-  still is.
+  is still shown, so several sheets can have the same heading.
 - `--help` prints the help as soon as it's reached, so giving it twice is no error.
 - Sheets that need a call come first, and otherwise they're in the order of their files' names.
 - A sheet shows every value of an answer that it quotes, and up to 160 columns of each, on one line,

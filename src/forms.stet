@@ -189,8 +189,9 @@ pub spec fn CheckedForm.fits(self, census: Questionnaire) -> Bool {
     and every finding in @findings { finding.fits(census) }
 }
 
-// Forms are from the same farm if their ids have the same meaning.
-pub data FarmId { written: Text, meaning: Meaning }
+// Forms are from the same farm if their ids are on their routes, and have the same meaning. One
+// that's off the route may be any stranger's "skip", and is only fit to be shown.
+pub data FarmId { written: Text, meaning: Meaning, is_on_route: Bool }
 
 // Returns none if the form doesn't give one.
 pub fn CheckedForm.farm_id(self, census: Questionnaire) -> FarmId? {
@@ -204,5 +205,6 @@ pub fn CheckedForm.farm_id(self, census: Questionnaire) -> FarmId? {
   if not values.any(value => answers.says_something(kind, value)) { return none }
 
   written = if kind is :any_of(_) { values.join(", ") } else { values[0] }
-  FarmId { written, meaning: answers.meaning(kind, written) }
+  meaning = answers.meaning(kind, written)
+  FarmId { written, meaning, is_on_route: @steps[at].verdict == :applies }
 }

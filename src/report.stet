@@ -44,7 +44,7 @@ pub table WhyUnused | words: Str {
   no_such_point     | "has no such point"
 }
 
-// A form with no farm id is a farm by itself.
+// A form with no farm id on its route is a farm by itself.
 pub type FarmKey = id(Meaning) | file(Text)
 
 type Farm {
@@ -97,10 +97,9 @@ pub fn Report.add_checked(edit self, census: Questionnaire, file_name: Str, form
 fn farm_of(census: Questionnaire, file_name: Str, form: CheckedForm) -> (FarmKey, Text) {
   proved require form.fits(census)
 
-  match form.farm_id(census) {
-    some(id) => (FarmKey.id(id.meaning), "Farm {shown(id.written)}")
-    none => (FarmKey.file(file_name), "Farm with no id")
-  }
+  id = form.farm_id(census) else return (FarmKey.file(file_name), "Farm with no id")
+  key = if id.is_on_route { FarmKey.id(id.meaning) } else { FarmKey.file(file_name) }
+  (key, "Farm {shown(id.written)}")
 }
 
 // Whatever is written in an id off the route, that form shares a sheet with no other file's. So it
