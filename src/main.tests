@@ -2034,3 +2034,42 @@ test "a change that takes an id off the route parts its form from the farm" with
     expect run.stdout.count("Farm F1: no call needed") == 2
   })
 }
+
+test "an id's options name one farm in any case or order, and however often" with scenarios {
+  with_tool(() => {
+    census = just_acres.replace(`"Farm number" text`, `"Plots" any of north, south`)
+    expect sheets_for(census, [
+      "farm=south|farm=north|acres=20",
+      "farm=north|farm=south|acres=200",
+      "farm=North|farm=SOUTH|farm=north|acres=20",
+      "farm=north|acres=5",
+    ]) == """
+      C
+      4 files: 4 checked, 0 set aside.
+      2 farms: 1 to call.
+
+      ========================================================================
+      Farm south, north: 1 point to settle
+      This farm has 3 forms. Each was checked by itself.
+
+      [ ] DIFFERENT: the farm's forms disagree.
+            Q2 Acres?
+              a.form: "20"
+              b.form: "200"
+              c.form: "20"
+
+      Form: a.form
+
+      ------------------------------------------------------------------------
+      Form: b.form
+
+      ------------------------------------------------------------------------
+      Form: c.form
+
+      ========================================================================
+      Farm north: no call needed
+      Form: d.form
+
+      """
+  })
+}
