@@ -86,7 +86,7 @@ spec fn two_differ(farm: [Replies], at: Size) -> Bool {
   }
 }
 
-spec fn mean_the_same(first: Answer, second: Answer) -> Bool {
+pub spec fn mean_the_same(first: Answer, second: Answer) -> Bool {
   if first is :choices(these) and second is :choices(those) {
     every option: Text { these.has(option) == those.has(option) }
   } else {

@@ -119,6 +119,34 @@ pub proof fn only_an_id_on_the_route_joins_forms(
   }
 }
 
+// Two ids on the route name one farm exactly when they'd agree as answers, however they're written.
+// Text is left out, since it's never compared as an answer.
+pub proof fn ids_that_agree_name_one_farm(
+  census: Questionnaire,
+  at: Size,
+  name: Str,
+  form: CheckedForm,
+  other_name: Str,
+  other: CheckedForm,
+) {
+  require census.questions.find_where(question => question.is_farm_id) == at
+  require census.questions[at].kind != :text
+  require gives_an_id(census, at, form), gives_an_id(census, at, other)
+  claim (farm_of(census, name, form).0 == farm_of(census, other_name, other).0)
+    == differences.mean_the_same(form.steps[at].answer, other.steps[at].answer)
+}
+
+// The question was to be asked, and has a clear answer that says something.
+spec fn gives_an_id(census: Questionnaire, at: Size, form: CheckedForm) -> Bool {
+  at < census.questions.size
+    and form.fits(census)
+    and form.is_judged_by(census)
+    and route.is_relied_on(form.steps, at)
+    and any value in answers.filled_in(form.sent[at]) {
+      answers.says_something(census.questions[at].kind, value)
+    }
+}
+
 pub fn Report.add_set_aside(edit self, file_name: Str, refusal: Refusal) {
   claim @files
     == old @files + [
