@@ -23,7 +23,8 @@ pub type Flaw =
   | names_no_farm  // only found by findings.stet, which knows what the question is for
 
 // Values that differ only in how they're written, such as 5 and 5.0, have the same meaning.
-pub type Meaning = amount(Amount) | words(Text)
+// `options` are sorted, and have no repeats.
+pub type Meaning = amount(Amount) | words(Text) | options(List<Text>)
 
 // What people write to say that they have none of something.
 const words_for_nothing: List<Text> = [
@@ -87,7 +88,27 @@ pub fn filled_in(sent: [Text]) -> List<Text> {
   values.keys()
 }
 
-pub fn meaning(kind: Kind, value: Str) -> Meaning {
+// The meaning of a whole answer, or none if it isn't clear.
+pub fn Answer.meaning(self) -> Meaning? {
+  match self {
+    :blank | :unclear(_) => none
+    :words(words) => meaning(:text, words)
+    :amount(amount) => Meaning.amount(amount)
+    :choices(choices) => Meaning.options(each_once_in_order(choices))
+  }
+}
+
+fn each_once_in_order(choices: [Text]) -> List<Text> {
+  claim every option: Text { result.has(option) == choices.has(option) }
+  claim result.strictly_sorted((first, second) => first < second)
+
+  var options = choices.sorted()
+  options.dedup()
+  options
+}
+
+// The meaning of one value by itself.
+fn meaning(kind: Kind, value: Str) -> Meaning {
   match kind {
     :text => :words(unicode.name_key(value))
     :number(_) => if parse_amount(value) is some(amount) { :amount(amount) } else { :words(value) }

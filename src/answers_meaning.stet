@@ -52,6 +52,20 @@ spec fn is_millionths_of(units: Int, whole: [u8], fraction: [u8]) -> Bool {
   units * 10.power(fraction.size) == value_of_digits(whole + fraction, 10) * 1_000_000
 }
 
+// Choices have the same meaning exactly when they have the same options.
+pub proof fn same_options_mean_the_same(first: Answer, second: Answer) {
+  claim if first is :choices(these) and second is :choices(those) {
+    (first.meaning() == second.meaning())
+      == every option: Text { these.has(option) == those.has(option) }
+  }
+
+  if first is :choices(these)
+      and second is :choices(those)
+      and every option: Text { these.has(option) == those.has(option) } {
+    same_members_sorted(each_once_in_order(these), each_once_in_order(those), (a, b) => a < b)
+  }
+}
+
 proof fn dropping_commas(text: [u8]) {
   claim text.replace(",", "") == text.filter(byte => byte != ',')
 }

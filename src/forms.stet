@@ -198,13 +198,13 @@ pub fn CheckedForm.farm_id(self, census: Questionnaire) -> FarmId? {
   proved require @fits(census)
 
   at = try census.questions.find_where(question => question.is_farm_id)
-  if @steps[at].verdict == :skipped or not @steps[at].answer.is_clear() { return none }
+  if @steps[at].verdict == :skipped { return none }
 
+  meaning = try @steps[at].answer.meaning()
   kind = census.questions[at].kind
   values = answers.filled_in(@sent[at])
   if not values.any(value => answers.says_something(kind, value)) { return none }
 
   written = if kind is :any_of(_) { values.join(", ") } else { values[0] }
-  meaning = answers.meaning(kind, written)
   FarmId { written, meaning, is_on_route: @steps[at].verdict == :applies }
 }

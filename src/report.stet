@@ -134,6 +134,11 @@ pub proof fn ids_that_agree_name_one_farm(
   require gives_an_id(census, at, form), gives_an_id(census, at, other)
   claim (farm_of(census, name, form).0 == farm_of(census, other_name, other).0)
     == differences.mean_the_same(form.steps[at].answer, other.steps[at].answer)
+
+  prove form.steps[at].answer is :amount(_) | :choices(_)
+  prove other.steps[at].answer is :amount(_) | :choices(_)
+
+  answers.same_options_mean_the_same(form.steps[at].answer, other.steps[at].answer)
 }
 
 // The question was to be asked, and has a clear answer that says something.
