@@ -135,9 +135,6 @@ pub proof fn ids_that_agree_name_one_farm(
   claim (farm_of(census, name, form).0 == farm_of(census, other_name, other).0)
     == differences.mean_the_same(form.steps[at].answer, other.steps[at].answer)
 
-  prove form.steps[at].answer is :amount(_) | :choices(_)
-  prove other.steps[at].answer is :amount(_) | :choices(_)
-
   answers.same_options_mean_the_same(form.steps[at].answer, other.steps[at].answer)
 }
 
