@@ -1,10 +1,7 @@
 # Notes
 
 ## Open questions
-- **Should an answer off its form's route be compared with the farm's other forms?** The ticket says to
-  compare the clear answers, but rules 1, 3, 7 and 8 forbid such a point on a question that was skipped or
-  ruled out, or whose route is unknown. So those answers aren't compared or listed. That goes for a
-  ruled-out answer that says something too, which only gets its form's conflict, open or closed.
+None.
 
 ## Rules that must always hold
 1. Nobody is called about a question they were rightly told to skip. The one thing reported there
@@ -110,9 +107,15 @@
 - When a farm sent several forms, each is checked by itself, and all go on its one sheet. The farm gets one
   DIFFERENT point for each question, other than text, on which two clear answers differ after any changes.
   An `accept` never finds or closes that point.
+- An answer off its form's route is neither compared nor listed. That goes for a ruled-out answer that
+  says something too, which only gets its form's conflict, open or closed.
 - The size caps don't apply to a change, so one of over 100,000 bytes is checked.
 - A form is set aside if an answer or an attachment has a line that begins "Content-Disposition:", since
   that's how a lost boundary is noticed.
 - Only the caps limit a sheet's length, so that nothing a point rests on is hidden. A hostile form can
   print a line of over 100 KB, by many values or by combining marks.
 - A crash in the splitter ends the run with no sheets.
+- A comparison has to begin with a question, so `100 < acres` is refused. An option or a field's name is
+  one word of ASCII letters, digits and `_-.[]`, and a number in the rules has no commas.
+- Ids that differ by a space inside, a direction mark or Turkish case name two farms. A placeholder on the
+  route, such as "unknown", is an id like any other.

@@ -133,3 +133,7 @@ Each was tried, and may be deliberate, but could hurt a user.
 - Size: 100,000 files set aside with 200,000 unused rows, a row of 500,000 cells followed by a million empty
   rows, and 1,000 changes and accepts on one form each took under a second. 2,000 forms of 1,000 answers
   took 12 s.
+
+## 2027-01-07, what became of these
+Fixed: the first review's bugs 1 and 2 and its question 3 (a second `--calls`), and both of the second
+review's bugs. The owner has decided that the other findings stand as built.
