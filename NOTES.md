@@ -4,54 +4,70 @@
 None.
 
 ## Rules that must always hold
-1. Nobody is called about a question they were rightly told to skip. The one thing reported there
-   is an answer that contradicts an earlier one.
-2. A blank is never taken for zero, or for any other answer.
-3. When a blank leaves the route unknown, the questions that depend on it aren't held against the
-   farmer.
+1. Nobody is called about a question that they were rightly told to skip, or whose route a blank leaves
+   unknown, whatever is written there. The one exception is a ruled-out question. That gets a call exactly
+   when something written there says something, unless that point is closed.
+2. A blank is never taken for zero, or for any other answer. So a conflict rule is only reported if it
+   would still hold whatever filled the blanks.
+3. What's written off the route reaches no further than its own question. In a skipped one, it changes
+   nothing on a sheet. In a ruled-out one, it never steers the route or enters a sum. In a farm id, it
+   never changes another form's sheet, or gets a farm a DIFFERENT point.
 4. Every required blank on the farmer's route, and every conflict, is on the farm's sheet, with the
    earlier answers that made it a problem.
-5. A damaged or oversized form is never checked as if it were whole.
+5. A damaged or oversized form is never checked as if it were whole. That includes one that's wiped with
+   zero bytes from inside any field but an attachment.
 6. Every file in the folder is either checked or listed as set aside, and a bad one doesn't stop
    the rest.
-7. On a ruled-out question, the farmer is called exactly when something written there says something,
-   unless that point is closed.
-8. Nothing written in a question that `ask if` skipped, or whose route is unknown, leads to a call.
-   What's written in a skipped one changes nothing on a sheet.
-9. What's written in a ruled-out question never steers the route or enters a sum.
-10. A form wiped with zero bytes, from inside any field but an attachment, is never checked as whole.
-11. A conflict rule is only reported if it would still hold whatever filled the blanks.
-12. Spaces at either end of a value never change a sheet.
-13. A form with changes has exactly the points that it would have if the farmer had written those answers.
-14. A point is only closed by accepting that very point. If what it quotes has changed since, it's open.
-15. No row of the log of calls gets a set-aside form checked, or touches a form that it doesn't name, or
+7. No sheet depends on the spaces at either end of a value, or on whether the rules' lines end in LF, CRLF
+   or a lone CR.
+8. A form with changes has exactly the points that it would have if the farmer had written those answers.
+9. A point is only closed by accepting that very point. If what it quotes has changed since, it's open.
+10. No row of the log of calls gets a set-aside form checked, or touches a form that it doesn't name, or
     that it can't tell from another.
-16. A farm with a DIFFERENT point is never marked "no call needed".
-17. Comparing a farm's forms changes no form's own part of the sheet, and nothing on the sheet of a farm
-    whose forms agree.
-18. The same rules give the same sheets, whether their lines end in LF, CRLF or a lone CR.
-19. What's written in a farm id off the route never changes another form's sheet, or gets a farm a
-    DIFFERENT point.
+11. Comparing a farm's forms changes no form's own part of the sheet, and nothing on the sheet of a farm
+    whose forms agree. A farm with a DIFFERENT point is never marked "no call needed".
 
 ## Other rules
+
+### Answers
 - The spaces are Unicode's white space, and the invisible U+200B, U+2060 and U+FEFF. They're dropped
   from both ends of a value, wherever it's read or quoted.
 - A field that's absent, empty or only spaces is blank. So is a group of boxes with none ticked.
 - A number may have up to six decimal places, and commas between thousands. It can't be negative or
-  over about nine trillion. Anything else, such as "1,5" or "12 acres", is unclear.
+  over about nine trillion. Anything else, such as "1,5", "0 acres" or "none", is unclear.
 - An answer is also unclear if it's out of range or not among the options, or if a single answer was
-  sent with two different values. On the route it's a point to settle, even if the question is
-  optional. So "0 acres" or "none" is unclear in a number question there.
+  sent with two different values. On the route it's a point to settle, even if the question is optional.
 - Values aren't different if they're the same number, as 5 and 5.0 are, or the same words in another
   case.
-- A ruled-out question gets at most one point, which is a conflict that quotes what was written. It's
-  never reported as unclear.
-- A digit of any script, such as the １ in "１0", keeps a value from counting as 0. The ² in "0 m²"
-  isn't a digit.
 - Options match in any case. Field names have to match exactly.
 - The words for none, which README.md lists, count in any case, and with or without a full stop.
-- A field that the rules don't name is noted once on the sheet, and is no reason to call. A form with
-  none of the census's fields is set aside.
+- A word for none is a good answer to a text question, other than a required farm id. So an irrigated farm
+  whose pump is "-" isn't called.
+- A digit of any script, such as the １ in "１0", keeps a value from counting as 0. The ² in "0 m²"
+  isn't a digit.
+
+### Points and sheets
+- A ruled-out question gets at most one point, which is a conflict that quotes what was written. It's
+  never reported as unclear.
+- If a sum leaves out a ruled-out question, the sheet shows the answer that ruled it out.
+- A conflict rule that a blank leaves unsettled gets no point or note.
+- A field that the rules don't name is noted once on the sheet, and is no reason to call.
+- A farm id or a contact that was skipped isn't used. One that's ruled out, or whose route is unknown,
+  is still shown, so several sheets can have the same heading.
+- Sheets that need a call come first, and otherwise they're in the order of their files' names.
+- A sheet shows every value of an answer that it quotes, and up to 160 columns of each, on one line,
+  with control characters replaced. A file's name is never shortened.
+- Only the caps limit a sheet's length, so that nothing a point rests on is hidden. A hostile form can
+  print a line of over 100 KB, by many values or by combining marks.
+
+### A farm's forms
+- Farm ids match in any case. 7 and 07 are one farm if the id is a number, and two if it's text.
+- A form has no id if that's blank, unclear (as two different ids are) or says nothing, such as "n/a"
+  or "—". It then has a sheet to itself.
+- When forms are compared, a 0 or an option such as "no" or "none" on the route is an answer like any other.
+- A DIFFERENT point only lists the answers that were compared.
+
+### Files
 - One byte-order mark and then any empty lines are passed over at the start of a file, though they
   count toward its size. A line of spaces isn't empty there.
 - An HTTP header goes on in the following lines that begin with a space or a tab. But a line of only
@@ -59,19 +75,15 @@ None.
 - A form is set aside if it has other text before its first boundary or after its last, is shorter than
   its Content-Length, has a zero byte in its HTTP headers, or has a part with no name, in base64 or with
   a header that isn't UTF-8.
-- A form is also set aside if a field isn't UTF-8 or has a zero byte, unless that field is an
-  attachment: one that the rules don't name, and whose header gives a file name that isn't empty.
+- It's set aside if an answer or an attachment has a line that begins "Content-Disposition:", since
+  that's how a lost boundary is noticed.
+- It's set aside if a field isn't UTF-8 or has a zero byte, unless that field is an attachment: one that
+  the rules don't name, and whose header gives a file name that isn't empty.
+- It's set aside if it has none of the census's fields.
 - Subfolders, links and unreadable files are listed as set aside. No file is moved or changed.
-- Farm ids match in any case. 7 and 07 are one farm if the id is a number, and two if it's text.
-  A form has no id if that's blank, unclear (as two different ids are) or says nothing, such as "n/a"
-  or "—". It then has a sheet to itself.
-- When forms are compared, a 0 or an option such as "no" or "none" on the route is an answer like any other.
-- A farm id or a contact that was skipped isn't used. One that's ruled out, or whose route is unknown,
-  is still shown, so several sheets can have the same heading.
+
+### The command line
 - `--help` prints the help as soon as it's reached, so giving it twice is no error.
-- Sheets that need a call come first, and otherwise they're in the order of their files' names.
-- A sheet shows every value of an answer that it quotes, and up to 160 columns of each, on one line,
-  with control characters replaced. A file's name is never shortened.
 
 ### The log of calls
 - An action and a question have to match exactly, so `Change`, `q7` and `Q07` stop the run. A file's name
@@ -91,31 +103,3 @@ None.
 - An accept whose point has since changed or gone was still used, and isn't listed on the cover.
 - A change is listed even if it gives the value that was there. If every changed question ends up
   skipped, there's no "Changed by phone" heading.
-
-### Settled by the owner
-- The rules say which kind of skip each one is. After `ask if`, whatever was written is ignored. After
-  `only if`, a value that says something contradicts the earlier answer, so a farmer who writes "skip"
-  there is called. If both kinds fail, the `only if` wins, even on a page that `ask if` spared them.
-- Where `hp` is ruled out, an answer under `only if hp >= 5` is a conflict, one under `only if hp < 5`
-  is ignored, and `conflict ... if used > hp` never holds.
-- A question that an `only if` has ruled out is left out of a sum, and the sheet shows the answer that
-  ruled it out. Any other blank leaves the sum unknown, though it may already be too large.
-- A conflict rule that a blank leaves unsettled gets no point or note.
-- A word for none is a good answer to a text question, so an irrigated farm whose pump is "-" isn't
-  called. A required farm id is the exception: whatever its kind, a clear answer that says nothing gets
-  a call.
-- When a farm sent several forms, each is checked by itself, and all go on its one sheet. The farm gets one
-  DIFFERENT point for each question, other than text, on which two clear answers differ after any changes.
-  An `accept` never finds or closes that point.
-- An answer off its form's route is neither compared nor listed. That goes for a ruled-out answer that
-  says something too, which only gets its form's conflict, open or closed.
-- The size caps don't apply to a change, so one of over 100,000 bytes is checked.
-- A form is set aside if an answer or an attachment has a line that begins "Content-Disposition:", since
-  that's how a lost boundary is noticed.
-- Only the caps limit a sheet's length, so that nothing a point rests on is hidden. A hostile form can
-  print a line of over 100 KB, by many values or by combining marks.
-- A crash in the splitter ends the run with no sheets.
-- A comparison has to begin with a question, so `100 < acres` is refused. An option or a field's name is
-  one word of ASCII letters, digits and `_-.[]`, and a number in the rules has no commas.
-- Ids that differ by a space inside, a direction mark or Turkish case name two farms. A placeholder on the
-  route, such as "unknown", is an id like any other.
