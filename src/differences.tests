@@ -20,21 +20,21 @@ test get_a_point {
   "number", "it=20", "it=200"                  => true
   "number", "it=0", "it=0.000001"              => true
   "number", "it=1,200", "it=1200.0"            => false
-  "number", "it=5 it=5.0", "it=05"             => false
+  "number", "it=5|it=5.0", "it=05"             => false
   "number", "it=", "it=5"                      => false
   "number", "it=lots", "it=5"                  => false
-  "number", "it=6 it=7", "it=5"                => false
+  "number", "it=6|it=7", "it=5"                => false
   "number to 10", "it=11", "it=5"              => false
   "whole number", "it=5.5", "it=5"             => false
   "yes/no", "it=yes", "it=no"                  => true
   "yes/no", "it=yes", "it=YES"                 => false
   "one of a, none", "it=a", "it=none"          => true
   "one of a, b", "it=a", "it=c"                => false
-  "any of a, b", "it=a", "it=a it=b"           => true
-  "any of a, b", "it=a it=A", "it=a it=b"      => true
-  "any of a, b", "it=a it=b", "it=B it=a it=A" => false
+  "any of a, b", "it=a", "it=a|it=b"           => true
+  "any of a, b", "it=a|it=A", "it=a|it=b"      => true
+  "any of a, b", "it=a|it=b", "it=B|it=a|it=A" => false
   "any of a, b", "", "it=a"                    => false
-  "any of a, b", "it=b it=c", "it=a"           => false
+  "any of a, b", "it=b|it=c", "it=a"           => false
   "text", "it=20", "it=200"                    => false
 }
 
@@ -46,7 +46,7 @@ test "an answer isn't compared if it's skipped, ruled out or of unknown route" {
     question power "" number {gate} wet is yes
     """)
   wet = each("no", "", "maybe")
-  farm = farm_of(census, ["wet={wet} power={each(0, 3)}", "wet=yes power=5", "wet={wet} power=4"])
+  farm = farm_of(census, ["wet={wet}|power={each(0, 3)}", "wet=yes|power=5", "wet={wet}|power=4"])
   expect find(census, farm) == if wet == "no" { [0] } else { [] }
 }
 
@@ -59,9 +59,9 @@ test "each question gets one point, with a line for each answer that was compare
     """)
   farm = farm_of(census, [
     "from=river",
-    "acres=5 from=well",
-    "acres=5.0 from=Well from=river",
-    "acres=1 from=river",
+    "acres=5|from=well",
+    "acres=5.0|from=Well|from=river",
+    "acres=1|from=river",
   ])
   expect points(census, farm) == """
     [ ] DIFFERENT: the farm's forms disagree.

@@ -20,46 +20,46 @@ fn findings_for(pairs: Str, more_rules: Str = "") -> List<Finding> {
 fn finding(problem: Problem, take causes: Causes = []) -> Finding { Finding { problem, causes } }
 
 test "a form that follows its route needs no call" {
-  expect findings_for("acres=10 wet=no") == []
-  expect findings_for("acres=60 wet=yes wet_acres=60 pump=diesel hands=0") == []
+  expect findings_for("acres=10|wet=no") == []
+  expect findings_for("acres=60|wet=yes|wet_acres=60|pump=diesel|hands=0") == []
 }
 
 test "a pump without irrigation is traced to the answer that ruled it out" {
-  expect findings_for("acres=10 wet=no pump=diesel") == [finding(:contradiction(3), [1])]
-  expect findings_for("acres=10 wet=yes wet_acres=0 pump=diesel")
+  expect findings_for("acres=10|wet=no|pump=diesel") == [finding(:contradiction(3), [1])]
+  expect findings_for("acres=10|wet=yes|wet_acres=0|pump=diesel")
     == [finding(:contradiction(3), [2])]
 }
 
 test "nobody is called about a question they were told to skip" {
-  expect findings_for("acres=10 wet=no wet_acres={each("0", "n/a")} pump=None") == []
-  expect findings_for("acres=10 wet=no hands={each("3", "lots")}") == []
+  expect findings_for("acres=10|wet=no|wet_acres={each("0", "n/a")}|pump=None") == []
+  expect findings_for("acres=10|wet=no|hands={each("3", "lots")}") == []
 }
 
 test "a required blank comes with just the answers that made it required" {
   expect findings_for("wet=no") == [finding(:missing(0))]
-  expect findings_for("acres=60 wet=no") == [finding(:missing(4), [0])]
-  expect findings_for("acres=30 wet=yes wet_acres=30")
+  expect findings_for("acres=60|wet=no") == [finding(:missing(4), [0])]
+  expect findings_for("acres=30|wet=yes|wet_acres=30")
     == [finding(:missing(3), [2]), finding(:missing(4), [2])]
 }
 
 test "what depends on a blank isn't held against the farmer" {
   expect findings_for("acres=10") == [finding(:missing(1))]
-  expect findings_for("acres=10 wet_acres=99 pump=diesel hands=lots") == [finding(:missing(1))]
-  expect findings_for("acres=10 wet=yes pump=diesel") == [finding(:missing(2), [1])]
+  expect findings_for("acres=10|wet_acres=99|pump=diesel|hands=lots") == [finding(:missing(1))]
+  expect findings_for("acres=10|wet=yes|pump=diesel") == [finding(:missing(2), [1])]
 }
 
 test "an unclear answer is asked again, even if it was optional" {
-  expect findings_for("acres=ten wet=no remarks=so-so")
+  expect findings_for("acres=ten|wet=no|remarks=so-so")
     == [finding(:unclear(0, :not_a_number)), finding(:unclear(5, :not_an_option))]
 }
 
 test "a conflict needs every answer that it compares" {
-  expect findings_for("acres=0 wet=yes wet_acres=5 pump=hand") == [finding(:conflict(0), [0, 2])]
-  expect findings_for("wet=yes wet_acres=5 pump=hand") == [finding(:missing(0))]
+  expect findings_for("acres=0|wet=yes|wet_acres=5|pump=hand") == [finding(:conflict(0), [0, 2])]
+  expect findings_for("wet=yes|wet_acres=5|pump=hand") == [finding(:missing(0))]
 }
 
 test "a conflict cites the answer that left a question out of its sum" {
-  expect findings_for("acres=60 wet=no hands=1", `conflict "" if wet_acres + hands < 2`)
+  expect findings_for("acres=60|wet=no|hands=1", `conflict "" if wet_acres + hands < 2`)
     == [finding(:conflict(1), [1, 4])]
 }
 
@@ -102,7 +102,7 @@ test "every mix of answers gives what a clerk would find by hand" {
   wet_acres = each("", "lots", "0", "20", "21", "60")
   pump = each("", "none", "diesel")
   hands = each("", "lots", "3")
-  expect findings_for("acres={acres} wet={wet} wet_acres={wet_acres} pump={pump} hands={hands}")
+  expect findings_for("acres={acres}|wet={wet}|wet_acres={wet_acres}|pump={pump}|hands={hands}")
     == by_hand(acres, wet, wet_acres, pump, hands)
 }
 
@@ -137,7 +137,7 @@ test "a sum is a conflict exactly when it has an answer, and nothing else could 
       conflict "" if first + second + {extra} {symbol} limit
       conflict "" if limit {mirrored} first + second + {extra}
       """)
-    pairs = "wet=no first={first.written} second={second.written} limit={limit.written}"
+    pairs = "wet=no|first={first.written}|second={second.written}|limit={limit.written}"
     steps = route.walk(census.questions, answers_for(census, pairs))
     found = find(census, sent_for(census, pairs), steps)
 
@@ -160,11 +160,11 @@ test "a sum is a conflict exactly when it has an answer, and nothing else could 
 
 test "a sum that's already too large counts in an `and` or an `or` like any test that holds" {
   sum = "acres + hands > 5"
-  expect findings_for("acres=10 wet=no", `conflict "" if wet is yes and ` + sum) == []
-  expect findings_for("acres=10 wet=no", `conflict "" if wet is no and ` + sum)
+  expect findings_for("acres=10|wet=no", `conflict "" if wet is yes and ` + sum) == []
+  expect findings_for("acres=10|wet=no", `conflict "" if wet is no and ` + sum)
     == [finding(:conflict(1), [0, 1])]
-  expect findings_for("acres=10 wet=no", `conflict "" if wet is yes or ` + sum)
+  expect findings_for("acres=10|wet=no", `conflict "" if wet is yes or ` + sum)
     == [finding(:conflict(1), [0])]
-  expect findings_for("acres=10 wet=no", `conflict "" if wet is no or ` + sum)
+  expect findings_for("acres=10|wet=no", `conflict "" if wet is no or ` + sum)
     == [finding(:conflict(1), [0, 1])]
 }

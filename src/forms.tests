@@ -1,4 +1,4 @@
-import ./helpers { form_of, form_with, with_file_name }
+import ./helpers { form_of, pairs_of, with_file_name }
 import ./notation
 
 const roomy = Caps { form_bytes: 10_000, parts: 20, part_bytes: 100 }
@@ -15,13 +15,13 @@ fn small_census() -> Questionnaire {
 fn checked(pairs: Str) -> CheckedForm { check(small_census(), form_of(pairs), roomy) }
 
 test "parts are matched to questions by name, in any order" {
-  form = checked("oats=4 crops=rice submit=Send id=F1 crops=oats")
+  form = checked("oats=4|crops=rice|submit=Send|id=F1|crops=oats")
   expect form.sent == [["F1"], ["rice", "oats"], ["4"]]
   expect form.findings == [] and form.unknown_fields == ["submit"]
 }
 
 test "a field that's absent is as blank as an empty one" {
-  expect checked("id=F1 crops=oats {each("", "oats=")}").findings
+  expect checked("id=F1|crops=oats|{each("", "oats=")}").findings
     == [Finding { problem: :missing(2), causes: [1] }]
 }
 
@@ -32,7 +32,7 @@ test "a form for some other survey is refused" {
 test "a field has to be UTF-8 text, unless it's an attachment that answers no question" {
   field = each("id", "photo")
   byte: u8 = each(0, 0xff)
-  form = form_of("id=F1 crops=rice {field}=?")
+  form = form_of("id=F1|crops=rice|{field}=?")
   for unattached in [form, with_file_name(form, field, "")] {
     garbled = unattached.bytes.replace("?", [byte])
     expect check(small_census(), garbled, roomy) fails Refusal.not_text(field)
@@ -48,7 +48,7 @@ test "a field has to be UTF-8 text, unless it's an attachment that answers no qu
 
 test "only a real answer identifies a farm" {
   expect checked("id=F1").farm_id(small_census())?.written == "F1"
-  expect checked(each("id=", "id=n/a", "id=F1 id=F2")).farm_id(small_census()) is none
+  expect checked(each("id=", "id=n/a", "id=F1|id=F2")).farm_id(small_census()) is none
 }
 
 // Some of these have options that mean "none", and a range that 0 is below.
@@ -95,7 +95,7 @@ fn census_with(kind: Str, gate: Str) -> Questionnaire {
 }
 
 fn findings_on(census: Questionnaire, wet: Str, values: [Text]) -> List<Finding> {
-  check(census, form_with(values.map(value => "it={value}") + ["wet={wet}"]), roomy).findings
+  check(census, form_of(pairs_of("it", values) + "|wet={wet}"), roomy).findings
 }
 
 test "no way of saying nothing gets a call about a ruled-out question of any kind" {
@@ -135,14 +135,14 @@ test "a farm id that's unclear or zero names no farm" {
 }
 
 test "no way of saying nothing names a farm" {
-  form = check(small_census(), form_with(["id={each(nothings)}"]), roomy)
+  form = check(small_census(), form_of("id={each(nothings)}"), roomy)
   expect form.farm_id(small_census()) is none
 }
 
 test "a form is refused whichever stretch of it a failing disk wipes" {
   // Some senders give each part a second header.
   headers_end = each("\r\n\r\n", "\r\nContent-Type: text/plain\r\n\r\n")
-  whole = form_of("id=F1 crops=oats oats=40").replace("\r\n\r\n", headers_end)
+  whole = form_of("id=F1|crops=oats|oats=40").replace("\r\n\r\n", headers_end)
   census = small_census()
   expect check(census, whole, roomy).findings == []
 
@@ -162,11 +162,11 @@ test "a wipe with zero bytes is refused wherever it begins, unless an attachment
 
   // Each form has something besides answers, and a blank, which can pass for the end of a header.
   whole = each(
-    form_of("id=F1 by=desk oats= crops=rice"),
-    with_file_name(form_of("id=F1 scan= crops=rice"), "scan", ""),
-    with_file_name(form_of("id=F1 scan=GIF oats= crops=rice"), "scan", "a.gif"),
+    form_of("id=F1|by=desk|oats=|crops=rice"),
+    with_file_name(form_of("id=F1|scan=|crops=rice"), "scan", ""),
+    with_file_name(form_of("id=F1|scan=GIF|oats=|crops=rice"), "scan", "a.gif"),
     "Content-Type: multipart/form-data; boundary=XyZ\r\nHost: a\r\n\r\n"
-      + form_of("id=F1 oats= crops=rice"),
+      + form_of("id=F1|oats=|crops=rice"),
   )
   census = small_census()
   expect check(census, whole, roomy).findings == []
@@ -189,7 +189,7 @@ test "a required id that was asked either names a farm or gets a call, and never
   census = census_with("{each(kinds)} farm id", each("", "ask if wet is yes", "only if wet is yes"))
   for first in values_of_all_sorts {
     for second in ["", first, first.upper_ascii(), "-", "F1"] {
-      form = check(census, form_with(["wet=yes", "it={first}", "it={second}"]), roomy)
+      form = check(census, form_of("wet=yes|it={first}|it={second}"), roomy)
       expect form.findings.size == if form.farm_id(census) is none { 1 } else { 0 }
     }
   }

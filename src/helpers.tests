@@ -1,11 +1,26 @@
 import ./answers { Answer }
 import ./questionnaire { Questionnaire }
 
-// Reads answers that are written as in "crops=rice crops=oats acres=5".
+// Every test writes a form's answers in one way, as in "crops=rice|crops=oats|power=5 hp".
+fn fields_in(pairs: Str) -> List<(Text, Text)> {
+  var fields = List<(Text, Text)>()
+  for pair in pairs.split('|') {
+    if pair.is_empty() { continue }
+    (name, some(value)) = pair.cut('=') else panic("a pair has an =")
+    fields.push((name, value))
+  }
+
+  fields
+}
+
+// Writes a pair for each of a field's values.
+pub fn pairs_of(name: Str, values: [Text]) -> Text {
+  values.map(value => "{name}={value}").join("|")
+}
+
 pub fn sent_for(census: Questionnaire, pairs: Str) -> List<List<Text>> {
   var sent = List.filled(census.questions.size, List<Text>())
-  for pair in pairs.words() {
-    (name, some(value)) = pair.cut('=') else panic("a pair has an =")
+  for (name, value) in fields_in(pairs) {
     sent[census.find(name) else panic("the test names a question")].push(value)
   }
 
@@ -21,14 +36,10 @@ pub fn answers_for(census: Questionnaire, pairs: Str) -> List<Answer> {
   given
 }
 
-// Writes a form as a browser sends it, from pairs such as "acres=5".
-pub fn form_of(pairs: Str) -> Text { form_with(pairs.words().map(pair => "{pair}")) }
-
-// The same, for values that may have spaces in them.
-pub fn form_with(pairs: [Text]) -> Text {
+// Writes a form as a browser sends it.
+pub fn form_of(pairs: Str) -> Text {
   var form = ""
-  for pair in pairs {
-    (name, some(value)) = pair.cut('=') else panic("a pair has an =")
+  for (name, value) in fields_in(pairs) {
     form.add("--XyZ\r\nContent-Disposition: form-data; name=\"{name}\"\r\n\r\n{value}\r\n")
   }
 

@@ -1,6 +1,6 @@
 // These tests run the real main on a simulated machine.
 import server/scenarios { CommandResult, main_host, run_command, start_command, write_file }
-import ./helpers { form_of, form_with, with_file_name }
+import ./helpers { form_of, with_file_name }
 
 const rules = """
   census "Test"
@@ -9,7 +9,7 @@ const rules = """
   question pump "Pump?" text only if wet is yes
   """
 
-const good_form: Text = form_of("id=A wet=no pump=diesel")
+const good_form: Text = form_of("id=A|wet=no|pump=diesel")
 
 const sheet_of_good_form = """
   ========================================================================
@@ -65,7 +65,7 @@ test "bad files are listed, and the rest are still checked" with scenarios {
 
 test "a failing disk never hides a file, or has part of one checked" with scenarios {
   with_tool(() => {
-    write_file("forms/other", form_of("id=B wet=no"))
+    write_file("forms/other", form_of("id=B|wet=no"))
     run = simulate(only: [:error], () => run_command("rules forms"))
     if run.exit_code == 2 {
       expect run.stdout == ""
@@ -168,9 +168,7 @@ const dry_creek = """
 
 // Saves forms such as "id=A|power=5 hp", in files named a.form, b.form and so on.
 fn save_forms(submissions: [Str]) {
-  for at, pairs in submissions {
-    write_file("sent/{Char(u8('a' + at))}.form", form_with(pairs.split('|').map(pair => "{pair}")))
-  }
+  for at, pairs in submissions { write_file("sent/{Char(u8('a' + at))}.form", form_of(pairs)) }
 }
 
 fn sheets_for(census: Str, submissions: [Str]) -> Text {
@@ -419,7 +417,7 @@ test "a form with a wiped stretch is set aside, and its lost answers get no call
       ("17", "sel", u8(0), "the answer to id isn't UTF-8 text"),
       ("et\"", "mp\"", u8(0xff), "a part's header isn't UTF-8"),
     )
-    var saved = copy form_of("id=A17 wet=yes pump=diesel").bytes
+    var saved = copy form_of("id=A17|wet=yes|pump=diesel").bytes
     start = saved.find_bytes(first) else panic("it's in the form")
     end = saved.find_bytes(last) else panic("it's in the form")
     for at in start..end { saved[at] = filler }
@@ -491,10 +489,10 @@ test "a form that's wiped from inside a field that the rules don't name is set a
     with scenarios {
   with_tool(() => {
     write_file("census.rules", one_pump)
-    write_file("sent/a.form", form_of("id=A saved_by=front{"\u{0}".repeat(62)} irrigated=0"))
-    with_photo = form_of("id=B photo=GIF89a\u{1}\u{0}\u{1}\u{0}; acres=40 irrigated=0")
+    write_file("sent/a.form", form_of("id=A|saved_by=front{"\u{0}".repeat(62)}|irrigated=0"))
+    with_photo = form_of("id=B|photo=GIF89a\u{1}\u{0}\u{1}\u{0};|acres=40|irrigated=0")
     write_file("sent/b.form", with_file_name(with_photo, "photo", "field.gif"))
-    write_file("sent/c.form", form_with(["id=C", "saved_by=front desk", "acres=40", "irrigated=0"]))
+    write_file("sent/c.form", form_of("id=C|saved_by=front desk|acres=40|irrigated=0"))
     run = run_command("census.rules sent")
     expect run.stdout == """
       Dry Creek
@@ -849,7 +847,7 @@ test "a byte-order mark, empty lines or a folded header don't get a form set asi
       ("D", "\u{feff}\nContent-Type: multipart/form-data;\r\n\tboundary=XyZ\r\n\r\n"),
       ("E", "\u{feff}\r\n40\r\n"),
     ] {
-      write_file("sent/{id.lower_ascii()}.form", start + form_of("id={id} acres=40 irrigated=0"))
+      write_file("sent/{id.lower_ascii()}.form", start + form_of("id={id}|acres=40|irrigated=0"))
     }
 
     run = run_command("census.rules sent")
@@ -961,7 +959,7 @@ test "rows that can't be used are listed in order, and the rest still apply" wit
     save_forms(["farm=A1|acres=20|irrigated=0"])
     write_file(
       "sent/b.form",
-      form_of("farm=B2 acres=20 irrigated=0").trim_suffix("\r\n--XyZ--\r\n"),
+      form_of("farm=B2|acres=20|irrigated=0").trim_suffix("\r\n--XyZ--\r\n"),
     )
     log = """
       c.form,change,Q3,5
@@ -1536,7 +1534,7 @@ test "forms that only differ where they were told to skip get no call" with scen
 test "a difference lists its answers in the order of their files' names" with scenarios {
   with_tool(() => {
     for name in ["z", "9", "Z", "10"] {
-      write_file("forms/{name}", form_of("id=A wet=yes pump=hand"))
+      write_file("forms/{name}", form_of("id=A|wet=yes|pump=hand"))
     }
 
     expect run_command("rules forms").stdout.contains("""
@@ -1573,7 +1571,7 @@ fn Asked.value(self, pick: Pick) -> Str { @values.split('|').list()[pick] }
 
 fn form_picked(id: Str, picks: Picks) -> Text {
   fields = Asked.all.map(asked => "{asked.name}={asked.value(picks[Int(asked)])}")
-  form_with(fields + ["farm={id}", "sources=well"])
+  form_of(fields.join("|") + "|farm={id}|sources=well")
 }
 
 // Returns the points and the notes that a farmer who had written these answers would get.
@@ -1772,9 +1770,9 @@ const just_acres = """
 test "a row that could mean two files changes neither, even if it matches one exactly"
     with scenarios {
   with_tool(() => {
-    write_file("sent/ a.form", form_of("farm=A1 acres="))
-    write_file("sent/a.form", form_of("farm=B acres=20"))
-    write_file("sent/c.form", form_of("farm=C acres="))
+    write_file("sent/ a.form", form_of("farm=A1|acres="))
+    write_file("sent/a.form", form_of("farm=B|acres=20"))
+    write_file("sent/c.form", form_of("farm=C|acres="))
     log = "\" a.form\",change,Q2,999\na.form,change,Q2,30\nc.form,change,Q2,7\n"
     run = run_with_calls(log, just_acres)
     expect run.stdout == """
@@ -1816,9 +1814,9 @@ test "a row that could mean two files changes neither, even if it matches one ex
 test "a row reaches a name with spaces at its ends, unless a set-aside file matches too"
     with scenarios {
   with_tool(() => {
-    write_file("sent/ a.form", form_of("farm=A acres="))
-    write_file("sent/b.form ", form_of("farm=B acres="))
-    write_file("sent/c.form", form_of("farm=C acres=5"))
+    write_file("sent/ a.form", form_of("farm=A|acres="))
+    write_file("sent/b.form ", form_of("farm=B|acres="))
+    write_file("sent/c.form", form_of("farm=C|acres=5"))
     write_file("sent/c.form ", form_of("farm=X").trim_suffix("\r\n--XyZ--\r\n"))
     log = "\" a.form\",change,Q2,999\nb.form,accept,Q2,Declined\nc.form,change,Q2,6\n"
     run = run_with_calls(log, just_acres)
@@ -1881,9 +1879,9 @@ test "a row changes the one file that it names, or else is listed" (entries: Ent
     with scenarios {
   with_tool(() => {
     files = Map.of_pairs(entries)
-    write_file("sent/stranger", form_of("farm=stranger acres=0"))
+    write_file("sent/stranger", form_of("farm=stranger|acres=0"))
     for name, entry in files {
-      form = form_of("farm={name.name} acres=0")
+      form = form_of("farm={name.name}|acres=0")
       path = "sent/{name.written}" + if entry == :folder { "/inner" } else { "" }
       write_file(path, if entry == :cut { form[..100] } else { form[..] })
     }

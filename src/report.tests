@@ -1,5 +1,5 @@
 import ./calls
-import ./helpers { form_of, form_with }
+import ./helpers { form_of, pairs_of }
 import ./notation
 import ./settling
 import ./submission { Caps }
@@ -29,7 +29,7 @@ fn outline(report: Report, census: Questionnaire = small_census()) -> List<Text>
 }
 
 test "each farm has one sheet, and those to call come first" {
-  expect outline(report_on(["id=A acres=1", "id=B", "id=C acres=1", "id=b acres=1"])) == [
+  expect outline(report_on(["id=A|acres=1", "id=B", "id=C|acres=1", "id=b|acres=1"])) == [
     "Farm B: 1 point to settle",
     "Form: 1",
     "Form: 3",
@@ -48,7 +48,7 @@ test "a closed point isn't counted, and is no reason to call" {
 }
 
 test "forms with no id aren't taken for the same farm" {
-  expect outline(report_on(["acres=1", "id=0 acres=1"]))
+  expect outline(report_on(["acres=1", "id=0|acres=1"]))
     == ["Farm with no id: no call needed", "Form: 0", "Farm with no id: no call needed", "Form: 1"]
 }
 
@@ -56,7 +56,7 @@ test "the cover accounts for every file" {
   expect Report.new().text(small_census())
     == "Title\n0 files: 0 checked, 0 set aside.\n0 farms: 0 to call.\n"
 
-  var report = report_on(["id=A acres=1", "id=A", "id=B acres=2"])
+  var report = report_on(["id=A|acres=1", "id=A", "id=B|acres=2"])
   report.add_set_aside("big\nfile", :too_large(2000))
   expect report.cover(small_census()) == """
     Title
@@ -119,11 +119,8 @@ fn expect_gathered_by_hand(folder: [Sent]) {
   caps = Caps { form_bytes: 10_000, parts: 20, part_bytes: 100 }
   var report = Report.new(), piles = List<List<Size>>()
   for at, sent in folder {
-    saved = form_with([
-      "register={sent.standing.written}",
-      "id={sent.id.written}",
-      "acres={sent.acres.written}",
-    ])
+    saved =
+      form_of("register={sent.standing.written}|id={sent.id.written}|acres={sent.acres.written}")
     report.add_checked(census, "{at}", forms.check(census, saved, caps))
 
     same_farm = piles.find_where(pile => {
@@ -179,10 +176,10 @@ test "what's written in a skipped question changes nothing that's printed" {
     question acres "" number
     """)
   caps = Caps { form_bytes: 10_000, parts: 20, part_bytes: 100 }
-  texts = ["", each("it=7", "it=well", "it=skip", "it=7 it=8")].map(written => {
+  texts = ["", each("it=7", "it=well", "it=skip", "it=7|it=8")].map(written => {
     var report = Report.new()
     for at, rest in ["acres=", "acres=1"] {
-      saved = form_of("wet=no {written} {rest}")
+      saved = form_of("wet=no|{written}|{rest}")
       report.add_checked(census, "{at}", forms.check(census, saved, caps))
     }
 
@@ -201,7 +198,7 @@ test "no value, field or file goes unnamed, however many there are or however lo
   padding = "x".repeat(each(1, 20, 145))
   values = List.filled_by(each(2, 9, 100), at => "{padding}-value-{at}.")
   fields = values.map(value => value.replace("value", "field"))
-  saved = form_with(["wet=no"] + values.map(value => "it={value}") + fields.map(name => "{name}="))
+  saved = form_of("wet=no|{pairs_of("it", values)}|{fields.map(name => "{name}=").join("|")}")
   caps = Caps { form_bytes: 100_000, parts: 1000, part_bytes: 1000 }
 
   // The longest names that most disks allow.
@@ -238,14 +235,14 @@ test "two spellings are one answer, and one farm, exactly when they mean the sam
   for second in Spelling.all.filter(other => other.kind == first.kind) {
     pairs: List<Text> = ["id={first.written}", "id={second.written}"]
     is_same = first.answer == second.answer
-    both = forms.check(census, form_with(pairs), caps)
+    both = forms.check(census, form_of(pairs.join("|")), caps)
     expect both.findings.map(finding => finding.problem)
       == if is_same { [] } else { [:unclear(0, :several_answers)] }
 
     var report = Report.new()
     report.add_checked(census, "both", both)
     for pair in pairs {
-      report.add_checked(census, pair, forms.check(census, form_with([pair]), caps))
+      report.add_checked(census, pair, forms.check(census, form_of(pair), caps))
     }
 
     expect report.totals(census).farms == if is_same { 1 } else { 3 }
@@ -268,7 +265,7 @@ fn report_with(census: Questionnaire, first: [Text], second: [Text]) -> Text {
   caps = Caps { form_bytes: 10_000, parts: 20, part_bytes: 1000 }
   var report = Report.new()
   for at, values in [first, second] {
-    saved = form_with(values.map(value => "it={value}") + ["wet=no"])
+    saved = form_of(pairs_of("it", values) + "|wet=no")
     report.add_checked(census, "{at}", forms.check(census, saved, caps))
   }
 

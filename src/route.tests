@@ -20,10 +20,10 @@ fn verdict(gates: Str, pairs: Str) -> Verdict {
 
 test "a question is asked if all of its gates are open" {
   expect verdict("", "") == :applies
-  expect verdict("only if wet is yes ask if acres > 1", "wet=yes acres=2") == :applies
-  expect verdict("only if wet is yes ask if acres > 1", "wet=yes acres=1") == :skipped
-  expect verdict("only if wet is yes ask if acres > 1", "wet=no acres=1") == :ruled_out
-  expect verdict("only if wet is not yes and crops lacks rice", "wet=no crops=oats") == :applies
+  expect verdict("only if wet is yes ask if acres > 1", "wet=yes|acres=2") == :applies
+  expect verdict("only if wet is yes ask if acres > 1", "wet=yes|acres=1") == :skipped
+  expect verdict("only if wet is yes ask if acres > 1", "wet=no|acres=1") == :ruled_out
+  expect verdict("only if wet is not yes and crops lacks rice", "wet=no|crops=oats") == :applies
 }
 
 test "each operator, below, at and above its limit" {
@@ -37,7 +37,7 @@ test "each operator, below, at and above its limit" {
 
 test "a blank or unclear answer is not zero, no or nothing ticked" {
   condition = each("acres = 0", "acres > 0", "acres < 5", "wet is not yes", "crops lacks rice")
-  expect verdict("only if {condition}", each("", "acres=lots wet=maybe crops=kale")) == :unknown
+  expect verdict("only if {condition}", each("", "acres=lots|wet=maybe|crops=kale")) == :unknown
 }
 
 test "a blank doesn't matter if the other answers settle the route" {
@@ -48,22 +48,22 @@ test "a blank doesn't matter if the other answers settle the route" {
 }
 
 test "an answer that's off the route doesn't steer it" {
-  expect verdict("only if rice > 0", "crops=oats rice=9") == :ruled_out
+  expect verdict("only if rice > 0", "crops=oats|rice=9") == :ruled_out
   expect verdict("only if rice > 0", "rice=9") == :unknown
-  expect verdict("only if hands > 0", "acres=5 hands={each(0, 9)}") == :skipped
-  expect verdict("only if hands > 0 or wet is yes", "acres=5 wet=no") == :skipped
+  expect verdict("only if hands > 0", "acres=5|hands={each(0, 9)}") == :skipped
+  expect verdict("only if hands > 0 or wet is yes", "acres=5|wet=no") == :skipped
 }
 
 test "a sum leaves out what's ruled out, but never a blank" {
   gate = "only if rice + oats < acres"
-  expect verdict(gate, "acres=9 crops=rice rice=8 oats=5") == :applies
-  expect verdict(gate, "acres=9 crops=rice rice=9") == :ruled_out
-  expect verdict(gate, "acres=9 crops=rice crops=oats rice=8") == :unknown
-  expect verdict("only if rice + hands < acres", "acres=9 crops=rice rice=8") == :skipped
+  expect verdict(gate, "acres=9|crops=rice|rice=8|oats=5") == :applies
+  expect verdict(gate, "acres=9|crops=rice|rice=9") == :ruled_out
+  expect verdict(gate, "acres=9|crops=rice|crops=oats|rice=8") == :unknown
+  expect verdict("only if rice + hands < acres", "acres=9|crops=rice|rice=8") == :skipped
 }
 
 test "a ruled-out question doesn't open a gate by itself" {
-  expect verdict("only if {each("rice < 5", "rice = 0", "acres > rice")}", "acres=9 crops=oats")
+  expect verdict("only if {each("rice < 5", "rice = 0", "acres > rice")}", "acres=9|crops=oats")
     == :skipped
 }
 
@@ -71,6 +71,6 @@ test "the largest amounts add up" {
   big = "9000000000000"
   expect verdict(
     "only if rice + oats > acres + {big}",
-    "acres={big} crops=rice crops=oats rice={big} oats={big}.000001",
+    "acres={big}|crops=rice|crops=oats|rice={big}|oats={big}.000001",
   ) == :applies
 }

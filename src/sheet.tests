@@ -23,7 +23,7 @@ fn sheet_for(pairs: Str, log: Str = "") -> Text {
 }
 
 test "a contradiction shows both answers" {
-  expect sheet_for("phone=555 acres=9 wet=No pump=diesel") == """
+  expect sheet_for("phone=555|acres=9|wet=No|pump=diesel") == """
     Form: a.form
     Phone: 555
 
@@ -38,7 +38,7 @@ test "a contradiction shows both answers" {
 }
 
 test "a blank shows why it was asked, and a conflict shows what it compared" {
-  expect sheet_for("acres=9 wet=yes wet_acres=10") == """
+  expect sheet_for("acres=9|wet=yes|wet_acres=10") == """
     Form: a.form
     Phone: (blank)
 
@@ -59,7 +59,7 @@ test "a blank shows why it was asked, and a conflict shows what it compared" {
 }
 
 test "what couldn't be checked is a note, and not a point to settle" {
-  expect sheet_for("phone=555 acres=ten wet=no wet=yes cows=4") == """
+  expect sheet_for("phone=555|acres=ten|wet=no|wet=yes|cows=4") == """
     Form: a.form
     Phone: 555
 
@@ -121,7 +121,7 @@ test "a long list doesn't hide the box that made a question required, or a missp
     question crops "Crops?" any of {crops.join(", ")}
     question acres "Acres?" number only if crops has vegetable_19
     """)
-  pairs = crops.map(crop => "crops={crop} equipment=hoe").join(" ") + " Acres=4"
+  pairs = crops.map(crop => "crops={crop}|equipment=hoe").join("|") + "|Acres=4"
   caps = Caps { form_bytes: 10_000, parts: 50, part_bytes: 100 }
   expect write(census, "a.form", forms.check(census, form_of(pairs), caps)) == """
     Form: a.form
@@ -140,7 +140,7 @@ test "a long list doesn't hide the box that made a question required, or a missp
 
 test "each changed question is listed once, in order, and a changed contact is used" {
   log = "a,change,Q5\na,change,Q2,8\na,change,Q1,556,\"5\n57\"\na,change,Q2,9"
-  expect sheet_for("acres=9 wet=no pump=diesel pump=hand", log) == """
+  expect sheet_for("acres=9|wet=no|pump=diesel|pump=hand", log) == """
     Form: a.form
     Phone: 556, 5 57
 
@@ -174,7 +174,7 @@ test "a change is listed unless its question ends up skipped" {
   census =
     notation.parse(`census "" question wet "" yes/no question it "" text ` + "{gate} wet is yes")
   caps = Caps { form_bytes: 10_000, parts: 20, part_bytes: 100 }
-  saved = forms.check(census, form_of("wet={wet} it=none"), caps)
+  saved = forms.check(census, form_of("wet={wet}|it=none"), caps)
   changed = settling.settle(census, saved, calls.parse(census, "a,change,Q2,nil")).form
   list = "\nChanged by phone:\n      Q2 \n        Was: \"none\"\n        Now: \"nil\"\n"
   expect write(census, "a", changed) == write(census, "a", saved)
@@ -183,7 +183,7 @@ test "a change is listed unless its question ends up skipped" {
 
 test "a closed point stays in its place, and ends with its reason on one line" {
   log = "a,accept,Q2,\"No\n[ ] reply\"\na,accept,Q3,{"é".repeat(500)}"
-  expect sheet_for("phone=5 phone=6 wet=maybe", log) == """
+  expect sheet_for("phone=5|phone=6|wet=maybe", log) == """
     Form: a.form
     Phone: 5, 6
 

@@ -1,20 +1,20 @@
 // These tests call the real Go code.
-import ./helpers { form_of, form_with }
+import ./helpers { form_of }
 
 const roomy = Caps { form_bytes: 10_000, parts: 10, part_bytes: 100 }
-const whole: Text = form_of("acres=12 wet= pump=diesel")
+const whole: Text = form_of("acres=12|wet=|pump=diesel")
 const headers = "POST /census HTTP/1.1\r\ncontent-type: multipart/form-data; boundary=\"XyZ\"\r\n"
 
 fn pairs_in(saved: [u8], caps: Caps = roomy) -> Text {
-  open(saved, caps).map(part => "{part.name.utf8_lossy()}={part.content.utf8_lossy()}").join(" ")
+  open(saved, caps).map(part => "{part.name.utf8_lossy()}={part.content.utf8_lossy()}").join("|")
 }
 
 test "a form is read with or without headers, and with either line ending" {
   saved = each("", "{headers}\r\n") + whole
-  expect pairs_in(saved.replace("\r\n", each("\r\n", "\n"))) == "acres=12 wet= pump=diesel"
-  expect pairs_in(saved.trim_end()) == "acres=12 wet= pump=diesel"
+  expect pairs_in(saved.replace("\r\n", each("\r\n", "\n"))) == "acres=12|wet=|pump=diesel"
+  expect pairs_in(saved.trim_end()) == "acres=12|wet=|pump=diesel"
   expect pairs_in("{headers}Content-Length: {whole.size}\r\n\r\n{whole}")
-    == "acres=12 wet= pump=diesel"
+    == "acres=12|wet=|pump=diesel"
 }
 
 test "each cap allows its limit and no more" {
@@ -103,14 +103,14 @@ test "each part of a whole form comes back byte for byte" (values: Values) {
   var pairs = List<Text>()
   for at, content in contents { pairs.push("q{at}={content.utf8_lossy()}") }
 
-  parts = open(form_with(pairs), Caps { ..roomy, part_bytes: 4000 })
+  parts = open(form_of(pairs.join("|")), Caps { ..roomy, part_bytes: 4000 })
   expect parts.map(part => "{part.name.utf8_lossy()}={part.content.utf8_lossy()}") == pairs
 }
 
 test "a part that's over the cap is refused, and is never cut to fit" {
   cap = each(1, 4095, 4096, 4097)
   for size in [cap - 1, cap, cap + 1, cap + 2, 2 * cap] {
-    saved = form_with(["a=1", "b={"9".repeat(size)}", "c=1"])
+    saved = form_of("a=1|b={"9".repeat(size)}|c=1")
     caps = Caps { ..roomy, part_bytes: cap }
     if size <= cap {
       expect open(saved, caps).map(part => part.content.size) == [1, size, 1]
@@ -139,12 +139,12 @@ test "a form reads the same however its file begins and its HTTP headers are fol
   start = each("", "\u{feff}") + each("", "\n", "\r\n", "\r\n\n\r\n")
   line_end = each("\r\n", "\n")
   body = whole.replace("\r\n", line_end)
-  expect pairs_in(start + body) == "acres=12 wet= pump=diesel"
+  expect pairs_in(start + body) == "acres=12|wet=|pump=diesel"
 
   gap = each(" ", "\r\n ", "\r\n\t", " \r\n \t ", "\r\n \r\n ")
   head = (each("", "POST / HTTP/1.1\r\n") + foldable.replace("_", gap)).replace("\r\n", line_end)
   rest = line_end + each("", " ") + line_end + body
-  expect pairs_in("{start}{head}{body.size}{rest}") == "acres=12 wet= pump=diesel"
+  expect pairs_in("{start}{head}{body.size}{rest}") == "acres=12|wet=|pump=diesel"
   expect open("{start}{head}{body.size + 1}{rest}", roomy) fails Refusal.cut_short
 }
 
