@@ -1,7 +1,5 @@
-import ./helpers { form_of, pairs_of, with_file_name }
+import ./helpers { checked, form_of, pairs_of, roomy, with_file_name }
 import ./notation
-
-const roomy = Caps { form_bytes: 10_000, parts: 20, part_bytes: 100 }
 
 fn small_census() -> Questionnaire {
   notation.parse("""
@@ -12,21 +10,19 @@ fn small_census() -> Questionnaire {
     """)
 }
 
-fn checked(pairs: Str) -> CheckedForm { check(small_census(), form_of(pairs), roomy) }
-
 test "parts are matched to questions by name, in any order" {
-  form = checked("oats=4|crops=rice|submit=Send|id=F1|crops=oats")
+  form = checked(small_census(), "oats=4|crops=rice|submit=Send|id=F1|crops=oats")
   expect form.sent == [["F1"], ["rice", "oats"], ["4"]]
   expect form.findings == [] and form.unknown_fields == ["submit"]
 }
 
 test "a field that's absent is as blank as an empty one" {
-  expect checked("id=F1|crops=oats|{each("", "oats=")}").findings
+  expect checked(small_census(), "id=F1|crops=oats|{each("", "oats=")}").findings
     == [Finding { problem: :missing(2), causes: [1] }]
 }
 
 test "a form for some other survey is refused" {
-  expect checked("cows=4") fails Refusal.no_known_field
+  expect checked(small_census(), "cows=4") fails Refusal.no_known_field
 }
 
 test "a field has to be UTF-8 text, unless it's an attachment that answers no question" {
@@ -47,8 +43,9 @@ test "a field has to be UTF-8 text, unless it's an attachment that answers no qu
 }
 
 test "only a real answer identifies a farm" {
-  expect checked("id=F1").farm_id(small_census())?.written == "F1"
-  expect checked(each("id=", "id=n/a", "id=F1|id=F2")).farm_id(small_census()) is none
+  expect checked(small_census(), "id=F1").farm_id(small_census())?.written == "F1"
+  expect checked(small_census(), each("id=", "id=n/a", "id=F1|id=F2")).farm_id(small_census())
+    is none
 }
 
 // Some of these have options that mean "none", and a range that 0 is below.
@@ -95,7 +92,7 @@ fn census_with(kind: Str, gate: Str) -> Questionnaire {
 }
 
 fn findings_on(census: Questionnaire, wet: Str, values: [Text]) -> List<Finding> {
-  check(census, form_of(pairs_of("it", values) + "|wet={wet}"), roomy).findings
+  checked(census, pairs_of("it", values) + "|wet={wet}").findings
 }
 
 test "no way of saying nothing gets a call about a ruled-out question of any kind" {
@@ -129,13 +126,13 @@ test "nothing gets a call if its question was skipped, or its route is unknown" 
 
 test "a farm id that's unclear or zero names no farm" {
   census = notation.parse(`census "" question id "" whole number to 500 farm id`)
-  expect check(census, form_of("id=12"), roomy).farm_id(census)?.written == "12"
+  expect checked(census, "id=12").farm_id(census)?.written == "12"
   id = each("00", "F1", "1.5", "900")
-  expect check(census, form_of("id={id}"), roomy).farm_id(census) is none
+  expect checked(census, "id={id}").farm_id(census) is none
 }
 
 test "no way of saying nothing names a farm" {
-  form = check(small_census(), form_of("id={each(nothings)}"), roomy)
+  form = checked(small_census(), "id={each(nothings)}")
   expect form.farm_id(small_census()) is none
 }
 
@@ -147,12 +144,11 @@ test "a form is refused whichever stretch of it a failing disk wipes" {
   expect check(census, whole, roomy).findings == []
 
   filler: u8 = each(0, 0xff)
-  caps = Caps { ..roomy, part_bytes: whole.size }
   for start in 0..whole.size {
     var saved = copy whole.bytes
     for end in start..whole.size {
       saved[end] = filler
-      expect check(census, saved, caps) fails _
+      expect check(census, saved, roomy) fails _
     }
   }
 }
@@ -173,14 +169,13 @@ test "a wipe with zero bytes is refused wherever it begins, unless an attachment
 
   // An attachment goes on until a whole boundary line ends it.
   attachment = "GIF\r\n--XyZ\r"
-  caps = Caps { ..roomy, part_bytes: whole.size }
   for start in 0..whole.size {
     if whole.find_bytes(attachment) is some(at) and at <= start < at + attachment.size { continue }
 
     var saved = copy whole.bytes
     for end in start..whole.size {
       saved[end] = 0
-      expect check(census, saved, caps) fails _
+      expect check(census, saved, roomy) fails _
     }
   }
 }
@@ -189,7 +184,7 @@ test "a required id that was asked either names a farm or gets a call, and never
   census = census_with("{each(kinds)} farm id", each("", "ask if wet is yes", "only if wet is yes"))
   for first in values_of_all_sorts {
     for second in ["", first, first.upper_ascii(), "-", "F1"] {
-      form = check(census, form_of("wet=yes|it={first}|it={second}"), roomy)
+      form = checked(census, "wet=yes|it={first}|it={second}")
       expect form.findings.size == if form.farm_id(census) is none { 1 } else { 0 }
     }
   }

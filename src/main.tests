@@ -1,6 +1,6 @@
 // These tests run the real main on a simulated machine.
 import server/scenarios { CommandResult, main_host, run_command, start_command, write_file }
-import ./helpers { form_of, with_file_name }
+import ./helpers { checked, form_of, with_file_name }
 
 const rules = """
   census "Test"
@@ -1569,16 +1569,15 @@ const too_wet = "More land is irrigated than is cropped."
 
 fn Asked.value(self, pick: Pick) -> Str { @values.split('|').list()[pick] }
 
-fn form_picked(id: Str, picks: Picks) -> Text {
+fn pairs_picked(id: Str, picks: Picks) -> Text {
   fields = Asked.all.map(asked => "{asked.name}={asked.value(picks[Int(asked)])}")
-  form_of(fields.join("|") + "|farm={id}|sources=well")
+  fields.join("|") + "|farm={id}|sources=well"
 }
 
 // Returns the points and the notes that a farmer who had written these answers would get.
 fn by_post(picks: Picks) -> (List<Text>, Text) {
-  caps = Caps { form_bytes: 10_000, parts: 20, part_bytes: 100 }
   census = notation.parse(crop_census)
-  text = sheet.write(census, "", forms.check(census, form_picked("A", picks), caps))
+  text = sheet.write(census, "", checked(census, pairs_picked("A", picks)))
   (points, note) = text.cut_text("\nNot checked")
   (
     points.split_text("\n[ ] ").map(point => "{point}")[1..],
@@ -1659,9 +1658,9 @@ fn expect_as_by_hand(a: Picks, b: Picks, rows: Rows) {
     + (if unused.is_empty() { "" } else { "\nCALLS NOT USED\n{unused}" })
     + farms.join("")
 
-  write_file("sent/a", form_picked("a", a))
-  write_file("sent/b", form_picked("b", b))
-  write_file("sent/cut", form_picked("a", a)[..100])
+  write_file("sent/a", form_of(pairs_picked("a", a)))
+  write_file("sent/b", form_of(pairs_picked("b", b)))
+  write_file("sent/cut", form_of(pairs_picked("a", a))[..100])
   expect run_with_calls(log).stdout == sheets
 }
 

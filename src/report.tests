@@ -1,22 +1,15 @@
-import ./calls
-import ./helpers { form_of, pairs_of }
+import ./helpers { all_settled, checked, pairs_of }
 import ./notation
-import ./settling
-import ./submission { Caps }
 
 fn small_census() -> Questionnaire {
   notation.parse(`census "Title" question id "" text optional farm id question acres "" number`)
 }
 
-// Checks forms that are named 0, 1, 2 and so on.
-fn report_on(pairs_of_forms: [Str], log: Str = "") -> Report {
-  census = small_census()
-  caps = Caps { form_bytes: 10_000, parts: 20, part_bytes: 100 }
+// The forms are named 0, 1, 2 and so on.
+fn report_on(folder: [Text], log: Str = "", census: Questionnaire = small_census()) -> Report {
   var report = Report.new()
-  for at, pairs in pairs_of_forms {
-    saved = forms.check(census, form_of(pairs), caps)
-    rows = calls.parse(census, log).filter(call => call.file_name == "{at}")
-    report.add_checked(census, "{at}", settling.settle(census, saved, rows).form)
+  for at, settled in all_settled(census, folder, log) {
+    report.add_checked(census, "{at}", settled.form)
   }
 
   report
@@ -101,6 +94,10 @@ table Standing | written: Str {
 data Sent { id: Id, acres: Acres, standing: Standing }
 type Folder = List<Sent> where it.size <= 8
 
+fn Sent.pairs(self) -> Text {
+  "register={@standing.written}|id={@id.written}|acres={@acres.written}"
+}
+
 test "forms are gathered as a clerk would gather them by hand" (folder: Folder) {
   expect_gathered_by_hand(folder.map(sent => Sent { ..sent, standing: :asked }))
 }
@@ -116,13 +113,10 @@ fn expect_gathered_by_hand(folder: [Sent]) {
     question id "" text optional farm id ask if register is listed only if register is not unlisted
     question acres "" number
     """)
-  caps = Caps { form_bytes: 10_000, parts: 20, part_bytes: 100 }
-  var report = Report.new(), piles = List<List<Size>>()
-  for at, sent in folder {
-    saved =
-      form_of("register={sent.standing.written}|id={sent.id.written}|acres={sent.acres.written}")
-    report.add_checked(census, "{at}", forms.check(census, saved, caps))
+  report = report_on(folder.map(sent => sent.pairs()), census: census)
 
+  var piles = List<List<Size>>()
+  for at, sent in folder {
     same_farm = piles.find_where(pile => {
       folder[pile[0]].standing == :asked and folder[pile[0]].id.farm == sent.id.farm
     })
@@ -175,15 +169,9 @@ test "what's written in a skipped question changes nothing that's printed" {
     question it "" {kind} {detail} {gate}
     question acres "" number
     """)
-  caps = Caps { form_bytes: 10_000, parts: 20, part_bytes: 100 }
   texts = ["", each("it=7", "it=well", "it=skip", "it=7|it=8")].map(written => {
-    var report = Report.new()
-    for at, rest in ["acres=", "acres=1"] {
-      saved = form_of("wet=no|{written}|{rest}")
-      report.add_checked(census, "{at}", forms.check(census, saved, caps))
-    }
-
-    report.text(census)
+    folder = ["acres=", "acres=1"].map(rest => "wet=no|{written}|{rest}")
+    report_on(folder, census: census).text(census)
   })
 
   expect texts[1] == texts[0]
@@ -198,13 +186,12 @@ test "no value, field or file goes unnamed, however many there are or however lo
   padding = "x".repeat(each(1, 20, 145))
   values = List.filled_by(each(2, 9, 100), at => "{padding}-value-{at}.")
   fields = values.map(value => value.replace("value", "field"))
-  saved = form_of("wet=no|{pairs_of("it", values)}|{fields.map(name => "{name}=").join("|")}")
-  caps = Caps { form_bytes: 100_000, parts: 1000, part_bytes: 1000 }
+  pairs = "wet=no|{pairs_of("it", values)}|" + fields.map(name => "{name}=").join("|")
 
   // The longest names that most disks allow.
   files = ["1".pad_start(255, 'f'), "2".pad_start(255, 'f')]
   var report = Report.new()
-  report.add_checked(census, files[0], forms.check(census, saved, caps))
+  report.add_checked(census, files[0], checked(census, pairs))
   report.add_set_aside(files[1], :cut_short)
 
   text = report.text(census)
@@ -231,20 +218,14 @@ table Spelling | kind: Str            | written: Str | answer: Int {
 test "two spellings are one answer, and one farm, exactly when they mean the same" {
   first = each(Spelling.all)
   census = notation.parse(`census "" question id "" ` + "{first.kind} farm id")
-  caps = Caps { form_bytes: 10_000, parts: 20, part_bytes: 100 }
   for second in Spelling.all.filter(other => other.kind == first.kind) {
     pairs: List<Text> = ["id={first.written}", "id={second.written}"]
     is_same = first.answer == second.answer
-    both = forms.check(census, form_of(pairs.join("|")), caps)
+    both = checked(census, pairs.join("|"))
     expect both.findings.map(finding => finding.problem)
       == if is_same { [] } else { [:unclear(0, :several_answers)] }
 
-    var report = Report.new()
-    report.add_checked(census, "both", both)
-    for pair in pairs {
-      report.add_checked(census, pair, forms.check(census, form_of(pair), caps))
-    }
-
+    report = report_on([pairs.join("|")] + pairs, census: census)
     expect report.totals(census).farms == if is_same { 1 } else { 3 }
   }
 }
@@ -262,14 +243,8 @@ const spaces: List<Text> = [
 
 // Reports on two forms that have these values in the question `it`.
 fn report_with(census: Questionnaire, first: [Text], second: [Text]) -> Text {
-  caps = Caps { form_bytes: 10_000, parts: 20, part_bytes: 1000 }
-  var report = Report.new()
-  for at, values in [first, second] {
-    saved = form_of(pairs_of("it", values) + "|wet=no")
-    report.add_checked(census, "{at}", forms.check(census, saved, caps))
-  }
-
-  report.text(census)
+  folder = [first, second].map(values => pairs_of("it", values) + "|wet=no")
+  report_on(folder, census: census).text(census)
 }
 
 test "spaces of any sort at either end of a value change nothing that's printed" {

@@ -1,7 +1,6 @@
 import ./calls
-import ./helpers { form_of }
+import ./helpers { checked, settled }
 import ./notation
-import ./submission { Caps }
 
 const rules = """
   census "Test"
@@ -12,10 +11,6 @@ const rules = """
   conflict "Too wet." if irrigated > acres
   conflict "Too wet." if irrigated > 100 or sources has river and irrigated > 50
   """
-
-fn checked(census: Questionnaire, pairs: Str) -> CheckedForm {
-  forms.check(census, form_of(pairs), Caps { form_bytes: 10_000, parts: 20, part_bytes: 1000 })
-}
 
 test "a changed form is judged as if the farmer had written its last changes" {
   census = notation.parse(rules)
@@ -35,15 +30,13 @@ test "a changed form is judged as if the farmer had written its last changes" {
 }
 
 // Applies rows that are written without their file's name.
-fn settled(pairs: Str, rows: [Str]) -> Settled {
-  census = notation.parse(rules)
-  log = rows.map(row => "a,{row}\n").join("")
-  settle(census, checked(census, pairs), calls.parse(census, log))
+fn after(pairs: Str, rows: [Str]) -> Settled {
+  settled(notation.parse(rules), pairs, rows.map(row => "0,{row}\n").join(""))
 }
 
 // Returns the reason that each point was closed for, or "open".
 fn reasons(pairs: Str, rows: [Str]) -> List<Text> {
-  form = settled(pairs, rows).form
+  form = after(pairs, rows).form
   form.findings.map(finding => "{form.closed.get(finding.problem) else "open"}")
 }
 
@@ -56,7 +49,7 @@ test "an accept closes its own question's point, or each rule with its message, 
 
 test "an accept is unmatched if its point only came later, but not if it has gone since" {
   rows = ["accept,Q4,Early", "accept,Q1,Gone", "change,Q1,9", "change,Q2,5"]
-  expect settled("irrigated=0", rows).unmatched.map(call => call.row) == [1]
+  expect after("irrigated=0", rows).unmatched.map(call => call.row) == [1]
   expect reasons("irrigated=0", rows) == ["open"]
 }
 

@@ -1,8 +1,5 @@
-import ./calls
-import ./helpers { form_of }
+import ./helpers { checked, settled }
 import ./notation
-import ./settling
-import ./submission { Caps }
 
 const rules = """
   census "Test"
@@ -17,9 +14,7 @@ const rules = """
 
 fn sheet_for(pairs: Str, log: Str = "") -> Text {
   census = notation.parse(rules)
-  caps = Caps { form_bytes: 10_000, parts: 20, part_bytes: 100 }
-  saved = forms.check(census, form_of(pairs), caps)
-  write(census, "a.form", settling.settle(census, saved, calls.parse(census, log)).form)
+  write(census, "a.form", settled(census, pairs, log).form)
 }
 
 test "a contradiction shows both answers" {
@@ -95,8 +90,7 @@ test "an unclear answer says what's wrong with it, and what was expected" {
     ("any of rice, oats", "kale", "the answer isn't one of the options", "any of rice, oats"),
   )
   census = notation.parse(`census "" question it "It?" ` + kind)
-  caps = Caps { form_bytes: 10_000, parts: 20, part_bytes: 100 }
-  expect write(census, "a.form", forms.check(census, form_of("it={value}"), caps)) == """
+  expect write(census, "a.form", checked(census, "it={value}")) == """
     Form: a.form
 
     [ ] UNCLEAR: {flaw}.
@@ -122,8 +116,7 @@ test "a long list doesn't hide the box that made a question required, or a missp
     question acres "Acres?" number only if crops has vegetable_19
     """)
   pairs = crops.map(crop => "crops={crop}|equipment=hoe").join("|") + "|Acres=4"
-  caps = Caps { form_bytes: 10_000, parts: 50, part_bytes: 100 }
-  expect write(census, "a.form", forms.check(census, form_of(pairs), caps)) == """
+  expect write(census, "a.form", checked(census, pairs)) == """
     Form: a.form
 
     [ ] MISSING: a required question was left blank.
@@ -139,7 +132,7 @@ test "a long list doesn't hide the box that made a question required, or a missp
 }
 
 test "each changed question is listed once, in order, and a changed contact is used" {
-  log = "a,change,Q5\na,change,Q2,8\na,change,Q1,556,\"5\n57\"\na,change,Q2,9"
+  log = "0,change,Q5\n0,change,Q2,8\n0,change,Q1,556,\"5\n57\"\n0,change,Q2,9"
   expect sheet_for("acres=9|wet=no|pump=diesel|pump=hand", log) == """
     Form: a.form
     Phone: 556, 5 57
@@ -173,16 +166,16 @@ test "a change is listed unless its question ends up skipped" {
   )
   census =
     notation.parse(`census "" question wet "" yes/no question it "" text ` + "{gate} wet is yes")
-  caps = Caps { form_bytes: 10_000, parts: 20, part_bytes: 100 }
-  saved = forms.check(census, form_of("wet={wet}|it=none"), caps)
-  changed = settling.settle(census, saved, calls.parse(census, "a,change,Q2,nil")).form
+  pairs = "wet={wet}|it=none"
+  saved = checked(census, pairs)
+  changed = settled(census, pairs, "0,change,Q2,nil").form
   list = "\nChanged by phone:\n      Q2 \n        Was: \"none\"\n        Now: \"nil\"\n"
   expect write(census, "a", changed) == write(census, "a", saved)
     .replace("Form: a\n", if is_listed { "Form: a\n{list}" } else { "Form: a\n" })
 }
 
 test "a closed point stays in its place, and ends with its reason on one line" {
-  log = "a,accept,Q2,\"No\n[ ] reply\"\na,accept,Q3,{"é".repeat(500)}"
+  log = "0,accept,Q2,\"No\n[ ] reply\"\n0,accept,Q3,{"é".repeat(500)}"
   expect sheet_for("phone=5|phone=6|wet=maybe", log) == """
     Form: a.form
     Phone: 5, 6

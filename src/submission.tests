@@ -1,12 +1,11 @@
 // These tests call the real Go code.
-import ./helpers { form_of }
+import ./helpers { form_of, roomy }
 
-const roomy = Caps { form_bytes: 10_000, parts: 10, part_bytes: 100 }
 const whole: Text = form_of("acres=12|wet=|pump=diesel")
 const headers = "POST /census HTTP/1.1\r\ncontent-type: multipart/form-data; boundary=\"XyZ\"\r\n"
 
-fn pairs_in(saved: [u8], caps: Caps = roomy) -> Text {
-  open(saved, caps).map(part => "{part.name.utf8_lossy()}={part.content.utf8_lossy()}").join("|")
+fn pairs_in(saved: [u8]) -> Text {
+  open(saved, roomy).map(part => "{part.name.utf8_lossy()}={part.content.utf8_lossy()}").join("|")
 }
 
 test "a form is read with or without headers, and with either line ending" {
@@ -25,8 +24,8 @@ test "each cap allows its limit and no more" {
   expect open(whole, Caps { ..exact, part_bytes: 5 }) fails Refusal.part_too_large(5)
 }
 
-fn is_refused(saved: [u8]) -> Bool {
-  _ = open(saved, roomy) catch _ { return true }
+fn is_refused(saved: [u8], caps: Caps = roomy) -> Bool {
+  _ = open(saved, caps) catch _ { return true }
   false
 }
 
@@ -75,8 +74,10 @@ test "an encoding is undone or refused" {
 
 test "any bytes are read or refused" (before: List<u8>, inside: List<u8>, position: u8) {
   at = Int(position) % whole.size
-  _ = is_refused(concat([before, whole[..at], inside, whole[at..]]))
-  _ = is_refused(concat([whole[..at], inside, whole[at..]]))
+  for caps in [roomy, Caps { ..roomy, parts: 10, part_bytes: 100 }] {
+    _ = is_refused(concat([before, whole[..at], inside, whole[at..]]), caps)
+    _ = is_refused(concat([whole[..at], inside, whole[at..]]), caps)
+  }
 }
 
 // Bits of an answer that come close to looking like the end of its part.
@@ -103,7 +104,7 @@ test "each part of a whole form comes back byte for byte" (values: Values) {
   var pairs = List<Text>()
   for at, content in contents { pairs.push("q{at}={content.utf8_lossy()}") }
 
-  parts = open(form_of(pairs.join("|")), Caps { ..roomy, part_bytes: 4000 })
+  parts = open(form_of(pairs.join("|")), roomy)
   expect parts.map(part => "{part.name.utf8_lossy()}={part.content.utf8_lossy()}") == pairs
 }
 
