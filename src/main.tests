@@ -1,13 +1,9 @@
 // These tests run the real main on a simulated machine.
 import server/scenarios { CommandResult, main_host, run_command, start_command, write_file }
 import ./helpers { checked, form_of, with_file_name }
-
-const rules = """
-  census "Test"
-  question id "Farm" text farm id
-  question wet "Irrigated?" yes/no
-  question pump "Pump?" text only if wet is yes
-  """
+import ./scenes/censuses {
+  crop_census, dry_creek, just_acres, registered_only, too_wet, wet_or_dry,
+}
 
 const good_form: Text = form_of("id=A|wet=no|pump=diesel")
 
@@ -25,19 +21,28 @@ const sheet_of_good_form = """
 
   """
 
-fn with_tool(scene: fn()) {
-  scenarios.run(main, autostart: false, files: [("rules", rules), ("forms/good", good_form)], scene)
+// Plays a scene on a machine that has the tool and no files.
+fn with_tool(scene: fn()) { scenarios.run(main, autostart: false, scene) }
+
+// The same, with `wet_or_dry` as the rules, and `good_form` in the folder.
+fn with_good_form(scene: fn()) {
+  with_tool(() => {
+    write_file("census.rules", wet_or_dry)
+    write_file("forms/good", good_form)
+    scene()
+  })
 }
 
 test "a folder of whole forms gives sheets, and exits with 0" with scenarios {
-  with_tool(() => {
+  with_good_form(() => {
     cover = "Test\n1 file: 1 checked, 0 set aside.\n1 farm: 1 to call.\n"
-    expect run_command("rules forms") == CommandResult { stdout: "{cover}\n{sheet_of_good_form}" }
+    expect run_command("census.rules forms")
+      == CommandResult { stdout: "{cover}\n{sheet_of_good_form}" }
   })
 }
 
 test "bad files are listed, and the rest are still checked" with scenarios {
-  with_tool(() => {
+  with_good_form(() => {
     write_file("forms/big", good_form.replace("diesel", "x".repeat(1_000_000)))
     write_file("forms/cut", good_form[..100])
     write_file("forms/folder/inner", good_form)
@@ -55,7 +60,7 @@ test "bad files are listed, and the rest are still checked" with scenarios {
         locked: it can't be read: access is denied
 
       """
-    expect run_command("rules forms") == CommandResult {
+    expect run_command("census.rules forms") == CommandResult {
       exit_code: 1,
       stdout: "{cover}\n{sheet_of_good_form}",
       stderr: "census-check: 4 files set aside, and not checked\n",
@@ -64,9 +69,9 @@ test "bad files are listed, and the rest are still checked" with scenarios {
 }
 
 test "a failing disk never hides a file, or has part of one checked" with scenarios {
-  with_tool(() => {
+  with_good_form(() => {
     write_file("forms/other", form_of("id=B|wet=no"))
-    run = simulate(only: [:error], () => run_command("rules forms"))
+    run = simulate(only: [:error], () => run_command("census.rules forms"))
     if run.exit_code == 2 {
       expect run.stdout == ""
       return
@@ -92,18 +97,19 @@ test "a failing disk never hides a file, or has part of one checked" with scenar
 }
 
 test "each cap can be set" with scenarios {
-  with_tool(() => {
-    expect run_command("rules forms --max-form-bytes 99").stdout
+  with_good_form(() => {
+    expect run_command("census.rules forms --max-form-bytes 99").stdout
       .contains("it has more than 99 bytes")
-    expect run_command("rules forms --max-parts 2").stdout.contains("it has more than 2 parts")
-    expect run_command("rules forms --max-part-bytes 5").stdout
+    expect run_command("census.rules forms --max-parts 2").stdout
+      .contains("it has more than 2 parts")
+    expect run_command("census.rules forms --max-part-bytes 5").stdout
       .contains("a part has more than 5 bytes")
-    expect run_command("rules forms --max-parts 3 --max-part-bytes 6").exit_code == 0
+    expect run_command("census.rules forms --max-parts 3 --max-part-bytes 6").exit_code == 0
     for cap in ["form-bytes", "parts", "part-bytes"] {
-      expect run_command("rules forms --max-{cap} {Int.max_value()}").exit_code == 0
+      expect run_command("census.rules forms --max-{cap} {Int.max_value()}").exit_code == 0
     }
 
-    expect run_command("rules forms --max-parts 0").exit_code == 2
+    expect run_command("census.rules forms --max-parts 0").exit_code == 2
   })
 }
 
@@ -112,11 +118,11 @@ fn stopped_by(message: Str) -> CommandResult {
 }
 
 test "nothing is checked without good rules and a folder" with scenarios {
-  with_tool(() => {
-    write_file("typo", rules.replace("if wet", "if wat"))
+  with_good_form(() => {
+    write_file("typo", wet_or_dry.replace("if wet", "if wat"))
     expect run_command("typo forms") == stopped_by("typo:4:36: no earlier question is named `wat`")
     expect run_command("absent forms") == stopped_by("absent: no such file or folder")
-    expect run_command("rules absent") == stopped_by("absent: no such file or folder")
+    expect run_command("census.rules absent") == stopped_by("absent: no such file or folder")
   })
 }
 
@@ -146,35 +152,24 @@ test "the sample log is used in full, and leaves one farm to call" with scenario
 }
 
 test "a reader that goes away ends the tool with 141" with scenarios {
-  with_tool(() => {
-    process = start_command("rules forms")
+  with_good_form(() => {
+    process = start_command("census.rules forms")
     process.close_output()
     expect process.wait_for_exit(1m) == 141
   })
 }
 
-const dry_creek = """
-  census "Dry Creek"
-  question id "Farm number" text farm id
-  question acres "Acres under crops?" number
-  question irrigated "Acres irrigated?" number
-  question hands "Hired workers?" whole number ask if acres >= 50
-  section "Water"
-    only if irrigated > 0
-  question source "Where from?" one of well, river
-  question pump "Which pump?" text
-  question power "Pump horsepower?" number from 1 to 500
-  """
-
 // Saves forms such as "id=A|power=5 hp", in files named a.form, b.form and so on.
 fn save_forms(submissions: [Str]) {
-  for at, pairs in submissions { write_file("sent/{Char(u8('a' + at))}.form", form_of(pairs)) }
+  for at, pairs in submissions {
+    write_file("forms/{Char(u8('a' + at))}.form", form_of(pairs))
+  }
 }
 
 fn sheets_for(census: Str, submissions: [Str]) -> Text {
   write_file("census.rules", census)
   save_forms(submissions)
-  run = run_command("census.rules sent")
+  run = run_command("census.rules forms")
   expect run.exit_code == 0
   run.stdout
 }
@@ -314,20 +309,19 @@ test "an untidy answer gets no call if its question was skipped, or its route is
   })
 }
 
-const two_crops = """
-  census "Dry Creek"
-  question id "Farm number" text farm id
-  question acres "Acres under crops?" number
-  question crops "Which crops?" any of maize, wheat
-  question maize "Acres of maize?" number only if crops has maize
-  question wheat "Acres of wheat?" number only if crops has wheat
-  question store "Where is the wheat stored?" text ask if wheat > 5
-  conflict "The crops add up to too much." if maize + wheat > acres
-  """
-
 test "an untidy ruled-out answer doesn't steer the route or enter a sum" with scenarios {
   with_tool(() => {
-    expect sheets_for(two_crops, ["id=A|acres=30|crops=maize|maize=30|wheat=12 acres"]) == """
+    census = """
+      census "Dry Creek"
+      question id "Farm number" text farm id
+      question acres "Acres under crops?" number
+      question crops "Which crops?" any of maize, wheat
+      question maize "Acres of maize?" number only if crops has maize
+      question wheat "Acres of wheat?" number only if crops has wheat
+      question store "Where is the wheat stored?" text ask if wheat > 5
+      conflict "The crops add up to too much." if maize + wheat > acres
+      """
+    expect sheets_for(census, ["id=A|acres=30|crops=maize|maize=30|wheat=12 acres"]) == """
       Dry Creek
       1 file: 1 checked, 0 set aside.
       1 farm: 1 to call.
@@ -411,7 +405,7 @@ test "the sample census finds the same conflicts in tidy and untidy answers" wit
 }
 
 test "a form with a wiped stretch is set aside, and its lost answers get no call" with scenarios {
-  with_tool(() => {
+  with_good_form(() => {
     // The stretch runs from one answer to a later one, or from one field's name to a later one's.
     (first, last, filler, reason) = each(
       ("17", "sel", u8(0), "the answer to id isn't UTF-8 text"),
@@ -423,7 +417,7 @@ test "a form with a wiped stretch is set aside, and its lost answers get no call
     for at in start..end { saved[at] = filler }
 
     write_file("forms/good", saved)
-    expect run_command("rules forms").stdout == """
+    expect run_command("census.rules forms").stdout == """
       Test
       1 file: 0 checked, 1 set aside.
       0 farms: 0 to call.
@@ -477,23 +471,15 @@ test "an answer that's repeated in another spelling is still one answer" with sc
   })
 }
 
-const one_pump = """
-  census "Dry Creek"
-  question id "Farm number" text farm id
-  question acres "Acres under crops?" number
-  question irrigated "Acres irrigated?" number
-  question pump "Which pump?" text only if irrigated > 0
-  """
-
 test "a form that's wiped from inside a field that the rules don't name is set aside"
     with scenarios {
   with_tool(() => {
-    write_file("census.rules", one_pump)
-    write_file("sent/a.form", form_of("id=A|saved_by=front{"\u{0}".repeat(62)}|irrigated=0"))
+    write_file("census.rules", dry_creek)
+    write_file("forms/a.form", form_of("id=A|saved_by=front{"\u{0}".repeat(62)}|irrigated=0"))
     with_photo = form_of("id=B|photo=GIF89a\u{1}\u{0}\u{1}\u{0};|acres=40|irrigated=0")
-    write_file("sent/b.form", with_file_name(with_photo, "photo", "field.gif"))
-    write_file("sent/c.form", form_of("id=C|saved_by=front desk|acres=40|irrigated=0"))
-    run = run_command("census.rules sent")
+    write_file("forms/b.form", with_file_name(with_photo, "photo", "field.gif"))
+    write_file("forms/c.form", form_of("id=C|saved_by=front desk|acres=40|irrigated=0"))
+    run = run_command("census.rules forms")
     expect run.stdout == """
       Dry Creek
       3 files: 2 checked, 1 set aside.
@@ -720,10 +706,10 @@ test "a blank still leaves a gate, a != and a lesser side unsettled" with scenar
 
 test "a form whose required id names no farm gets a call" with scenarios {
   with_tool(() => {
-    expect sheets_for(one_pump, [
+    expect sheets_for(dry_creek, [
       "id=n/a|acres=40|irrigated=0",
       "id=—|acres=40|irrigated=0",
-      "id=C|acres=40|irrigated=5|pump=none",
+      "id=C|acres=40|irrigated=5|source=well|pump=none|power=1",
     ]) == """
       Dry Creek
       3 files: 3 checked, 0 set aside.
@@ -789,7 +775,7 @@ test "a form whose required id is the number 0 gets a call" with scenarios {
 
 test "a word for none is a good answer to an optional id" with scenarios {
   with_tool(() => {
-    census = one_pump.replace("farm id", "farm id optional")
+    census = dry_creek.replace("farm id", "farm id optional")
     expect sheets_for(census, ["id=n/a|acres=40|irrigated=0"]) == """
       Dry Creek
       1 file: 1 checked, 0 set aside.
@@ -805,9 +791,9 @@ test "a word for none is a good answer to an optional id" with scenarios {
 
 test "an invisible character is a space" with scenarios {
   with_tool(() => {
-    expect sheets_for(one_pump, [
+    expect sheets_for(dry_creek, [
       "id=A|acres=40|irrigated=0|pump=\u{200b}",
-      "id=B|acres=\u{feff}40 \u{200b}|irrigated=5|pump= \u{2060}\u{200b} ",
+      "id=B|acres=\u{feff}40 \u{200b}|irrigated=5|source=well|pump= \u{2060}\u{200b} |power=1",
       "id=C|acres=40|irrigated=0|pump=none\u{200b}",
     ]) == """
       Dry Creek
@@ -819,7 +805,7 @@ test "an invisible character is a space" with scenarios {
       Form: b.form
 
       [ ] MISSING: a required question was left blank.
-            Q4 Which pump?
+            Q6 (Water) Which pump?
               Expected: text
           Asked because of:
             Q3 Acres irrigated?
@@ -839,7 +825,7 @@ test "an invisible character is a space" with scenarios {
 
 test "a byte-order mark, empty lines or a folded header don't get a form set aside" with scenarios {
   with_tool(() => {
-    write_file("census.rules", one_pump)
+    write_file("census.rules", dry_creek)
     for (id, start) in [
       ("A", "\u{feff}"),
       ("B", "\r\n\r\n"),
@@ -847,10 +833,10 @@ test "a byte-order mark, empty lines or a folded header don't get a form set asi
       ("D", "\u{feff}\nContent-Type: multipart/form-data;\r\n\tboundary=XyZ\r\n\r\n"),
       ("E", "\u{feff}\r\n40\r\n"),
     ] {
-      write_file("sent/{id.lower_ascii()}.form", start + form_of("id={id}|acres=40|irrigated=0"))
+      write_file("forms/{id.lower_ascii()}.form", start + form_of("id={id}|acres=40|irrigated=0"))
     }
 
-    run = run_command("census.rules sent")
+    run = run_command("census.rules forms")
     expect run.stdout == """
       Dry Creek
       5 files: 4 checked, 1 set aside.
@@ -880,24 +866,10 @@ test "a byte-order mark, empty lines or a folded header don't get a form set asi
   })
 }
 
-const crop_census = """
-  census "Crop Census"
-  question farm "Farm number" text farm id
-  question phone "Telephone" text contact optional
-  question acres "Acres under crops?" number
-  question irrigated "Acres irrigated?" number
-  question workers "How many workers?" whole number ask if acres >= 50
-  section "Water"
-    only if irrigated > 0
-  question sources "Water from where?" any of well, river, canal
-  question pump "Which pump?" text
-  conflict "More land is irrigated than is cropped." if irrigated > acres
-  """
-
 fn run_with_calls(log: [u8], census: Str = crop_census) -> CommandResult {
   write_file("census.rules", census)
   write_file("calls.csv", log)
-  run_command("census.rules sent --calls calls.csv")
+  run_command("census.rules forms --calls calls.csv")
 }
 
 test "a change can clear a point, or open a new question" with scenarios {
@@ -958,7 +930,7 @@ test "rows that can't be used are listed in order, and the rest still apply" wit
   with_tool(() => {
     save_forms(["farm=A1|acres=20|irrigated=0"])
     write_file(
-      "sent/b.form",
+      "forms/b.form",
       form_of("farm=B2|acres=20|irrigated=0").trim_suffix("\r\n--XyZ--\r\n"),
     )
     log = """
@@ -1011,7 +983,7 @@ test "rows that can't be used are listed in order, and the rest still apply" wit
 test "one unused row is enough to exit with 1, and its file's name can't add lines" with scenarios {
   with_tool(() => {
     save_forms(["farm=A1|acres=20|irrigated=0"])
-    name = each("A.form", "./a.form", "../sent/a.form", "a\nform", "a".repeat(255))
+    name = each("A.form", "./a.form", "../forms/a.form", "a\nform", "a".repeat(255))
     unused = "\nCALLS NOT USED\n  row 1: {name.replace("\n", " ")} isn't in the folder\n"
     sheets = run_with_calls("").stdout.replace("to call.\n", "to call.\n{unused}")
     expect run_with_calls("\"{name}\",change,Q3")
@@ -1034,7 +1006,7 @@ test "nothing is checked if the log can't be read, or has a mistake" with scenar
       expect run_with_calls("a.form,change,Q3,25\n{rest}\n") == stopped_by("calls.csv: {message}")
     }
 
-    expect run_command("census.rules sent --calls absent")
+    expect run_command("census.rules forms --calls absent")
       == stopped_by("absent: no such file or folder")
   })
 }
@@ -1252,18 +1224,11 @@ test "a spreadsheet's log can replace a contact, and move a form to another farm
   })
 }
 
-const with_owner = """
-  census "Crop Census"
-  question farm "Farm number" text farm id
-  question phone "Telephone" text contact optional
-  question acres "Acres under crops?" number
-  question irrigated "Acres irrigated?" number
-  question owned "Do you own the land?" yes/no
-  section "Water"
-    only if irrigated > 0
-  question sources "Water from where?" any of well, river, canal
-  conflict "More land is irrigated than is cropped." if irrigated > acres
-  """
+// In place of workers and a pump, it has a yes or no for forms to disagree on.
+const with_owner: Text = crop_census
+  .replace(`workers "How many workers?"`, `owned "Do you own the land?"`)
+  .replace("whole number ask if acres >= 50", "yes/no")
+  .replace(`question pump "Which pump?" text`, "")
 
 test "a farm whose forms disagree is one to call, and its sheet comes first" with scenarios {
   with_tool(() => {
@@ -1532,12 +1497,12 @@ test "forms that only differ where they were told to skip get no call" with scen
 }
 
 test "a difference lists its answers in the order of their files' names" with scenarios {
-  with_tool(() => {
+  with_good_form(() => {
     for name in ["z", "9", "Z", "10"] {
       write_file("forms/{name}", form_of("id=A|wet=yes|pump=hand"))
     }
 
-    expect run_command("rules forms").stdout.contains("""
+    expect run_command("census.rules forms").stdout.contains("""
       [ ] DIFFERENT: the farm's forms disagree.
             Q2 Irrigated?
               10: "yes"
@@ -1564,8 +1529,6 @@ type Picks = [Pick; 4]  // a value for each of Asked
 type Row = change(Asked, Pick) | accept(Asked) | accept_rule
 type Named = a | b | cut | absent
 type Rows = List<(Named, Row)> where it.size <= 16
-
-const too_wet = "More land is irrigated than is cropped."
 
 fn Asked.value(self, pick: Pick) -> Str { @values.split('|').list()[pick] }
 
@@ -1658,9 +1621,9 @@ fn expect_as_by_hand(a: Picks, b: Picks, rows: Rows) {
     + (if unused.is_empty() { "" } else { "\nCALLS NOT USED\n{unused}" })
     + farms.join("")
 
-  write_file("sent/a", form_of(pairs_picked("a", a)))
-  write_file("sent/b", form_of(pairs_picked("b", b)))
-  write_file("sent/cut", form_of(pairs_picked("a", a))[..100])
+  write_file("forms/a", form_of(pairs_picked("a", a)))
+  write_file("forms/b", form_of(pairs_picked("b", b)))
+  write_file("forms/cut", form_of(pairs_picked("a", a))[..100])
   expect run_with_calls(log).stdout == sheets
 }
 
@@ -1670,7 +1633,8 @@ test "any log gives what a clerk would work out by hand" (a: Picks, b: Picks, ro
 }
 
 // Generated logs seldom change what an accepted point quotes, so this tries each way to.
-test "so does any change or two after every point is accepted" with scenarios {
+test "any change or two after every point is accepted gives what a clerk would work out by hand"
+    with scenarios {
   saved: Picks = each([1, 2, 0, 0], [2, 1, 2, 2], [3, 0, 2, 2])
   asked = each(Asked.all)
   accepts = Asked.all.map(other => (Named.a, Row.accept(other))) + [(Named.a, Row.accept_rule)]
@@ -1684,29 +1648,20 @@ test "so does any change or two after every point is accepted" with scenarios {
   })
 }
 
-const too_large = """
-  census "C"
-  question farm "Farm number" text farm id
-  question acres "Acres?" number
-  # A check
-  conflict "Too large." if acres > 100
-
-  """
-
 test "a second log stops the run, so that the first isn't dropped" with scenarios {
   with_tool(() => {
-    write_file("census.rules", too_large)
+    write_file("census.rules", just_acres)
     save_forms(["farm=A|acres=20", "farm=B|acres=20"])
     write_file("mon.csv", "a.form,change,Q2,999\n")
     write_file("tue.csv", "b.form,change,Q2,30\n")
-    run = run_command("census.rules sent --calls mon.csv --calls tue.csv")
+    run = run_command("census.rules forms --calls mon.csv --calls tue.csv")
     expect run.exit_code == 2 and run.stdout == ""
     expect run.stderr.contains("--calls was given twice")
   })
 }
 
-test "so does any option that's given twice, even with the same value" with scenarios {
-  with_tool(() => {
+test "any option that's given twice stops the run, even with the same value" with scenarios {
+  with_good_form(() => {
     write_file("1000", "")  // This makes 1000 a good value for every option.
     options = run_command("--help").stdout.lines().filter_map(line => {
       if line.starts_with("  --") { some("{line.trim().cut(' ').0}") } else { none }
@@ -1714,9 +1669,9 @@ test "so does any option that's given twice, even with the same value" with scen
 
     expect options.has("--calls") and options.has("--max-parts")
     for option in options {
-      expect run_command("rules forms {option} 1000").exit_code == 0
+      expect run_command("census.rules forms {option} 1000").exit_code == 0
       for first in ["{option} 1000", "{option}=1000"] {
-        run = run_command("{first} rules forms {option} 1000")
+        run = run_command("{first} census.rules forms {option} 1000")
         expect run.exit_code == 2 and run.stdout == ""
         expect run.stderr.contains("{option} was given twice")
       }
@@ -1726,7 +1681,8 @@ test "so does any option that's given twice, even with the same value" with scen
 
 test "the rules give the same sheets whichever line end they have" with scenarios {
   with_tool(() => {
-    census = too_large.replace("\n", each("\n", "\r\n", "\r"))
+    lines = just_acres + "\n# A check\nconflict \"Too large.\" if acres > 100\n"
+    census = lines.replace("\n", each("\n", "\r\n", "\r"))
     expect sheets_for(census, ["farm=A|acres=200", "farm=B|acres=20"]) == """
       C
       2 files: 2 checked, 0 set aside.
@@ -1749,7 +1705,7 @@ test "the rules give the same sheets whichever line end they have" with scenario
 }
 
 test "a mistake's place counts each kind of line end once" with scenarios {
-  with_tool(() => {
+  with_good_form(() => {
     write_file(
       "census.rules",
       "census \"C\"\r\n# The farm\rquestion acres \"Acres?\" number\n# A check\r"
@@ -1760,18 +1716,12 @@ test "a mistake's place counts each kind of line end once" with scenarios {
   })
 }
 
-const just_acres = """
-  census "C"
-  question farm "Farm number" text farm id
-  question acres "Acres?" number
-  """
-
 test "a row that could mean two files changes neither, even if it matches one exactly"
     with scenarios {
   with_tool(() => {
-    write_file("sent/ a.form", form_of("farm=A1|acres="))
-    write_file("sent/a.form", form_of("farm=B|acres=20"))
-    write_file("sent/c.form", form_of("farm=C|acres="))
+    write_file("forms/ a.form", form_of("farm=A1|acres="))
+    write_file("forms/a.form", form_of("farm=B|acres=20"))
+    write_file("forms/c.form", form_of("farm=C|acres="))
     log = "\" a.form\",change,Q2,999\na.form,change,Q2,30\nc.form,change,Q2,7\n"
     run = run_with_calls(log, just_acres)
     expect run.stdout == """
@@ -1813,10 +1763,10 @@ test "a row that could mean two files changes neither, even if it matches one ex
 test "a row reaches a name with spaces at its ends, unless a set-aside file matches too"
     with scenarios {
   with_tool(() => {
-    write_file("sent/ a.form", form_of("farm=A|acres="))
-    write_file("sent/b.form ", form_of("farm=B|acres="))
-    write_file("sent/c.form", form_of("farm=C|acres=5"))
-    write_file("sent/c.form ", form_of("farm=X").trim_suffix("\r\n--XyZ--\r\n"))
+    write_file("forms/ a.form", form_of("farm=A|acres="))
+    write_file("forms/b.form ", form_of("farm=B|acres="))
+    write_file("forms/c.form", form_of("farm=C|acres=5"))
+    write_file("forms/c.form ", form_of("farm=X").trim_suffix("\r\n--XyZ--\r\n"))
     log = "\" a.form\",change,Q2,999\nb.form,accept,Q2,Declined\nc.form,change,Q2,6\n"
     run = run_with_calls(log, just_acres)
     expect run.stdout == """
@@ -1878,10 +1828,10 @@ test "a row changes the one file that it names, or else is listed" (entries: Ent
     with scenarios {
   with_tool(() => {
     files = Map.of_pairs(entries)
-    write_file("sent/stranger", form_of("farm=stranger|acres=0"))
+    write_file("forms/stranger", form_of("farm=stranger|acres=0"))
     for name, entry in files {
       form = form_of("farm={name.name}|acres=0")
-      path = "sent/{name.written}" + if entry == :folder { "/inner" } else { "" }
+      path = "forms/{name.written}" + if entry == :folder { "/inner" } else { "" }
       write_file(path, if entry == :cut { form[..100] } else { form[..] })
     }
 
@@ -1914,13 +1864,6 @@ test "a row changes the one file that it names, or else is listed" (entries: Ent
     }
   })
 }
-
-const registered_only = """
-  census "C"
-  question registered "Registered?" yes/no optional
-  question farm "Farm number" text farm id ask if registered is yes
-  question acres "Acres?" number
-  """
 
 test "an id of unknown route joins no forms, until a change puts it on the route" with scenarios {
   with_tool(() => {

@@ -102,7 +102,9 @@ test "forms are gathered as a clerk would gather them by hand" (folder: Folder) 
   expect_gathered_by_hand(folder.map(sent => Sent { ..sent, standing: :asked }))
 }
 
-test "so are forms whose ids may be off the route" (folder: Folder) {
+test "forms whose ids may be off the route are gathered as a clerk would gather them" (
+  folder: Folder,
+) {
   expect_gathered_by_hand(folder)
 }
 
