@@ -1,13 +1,17 @@
-// These tests run the real main on a simulated machine.
-import server/scenarios { CommandResult, main_host, run_command, start_command, write_file }
-import ./helpers { checked, form_of, with_file_name }
+// A scene runs the real main on a simulated machine. This file has what scenes share, and the
+// scenes about the command line and the exit code. Each other subject has a file in scenes/.
+import server/scenarios { CommandResult, run_command, start_command, write_file }
+import ./helpers { checked, form_of }
 import ./scenes/censuses {
   crop_census, dry_creek, just_acres, registered_only, too_wet, wet_or_dry,
 }
 
-const good_form: Text = form_of("id=A|wet=no|pump=diesel")
+// Plays a scene on a machine that has the tool and no files.
+pub fn with_tool(scene: fn()) { scenarios.run(main, autostart: false, scene) }
 
-const sheet_of_good_form = """
+pub const good_form: Text = form_of("id=A|wet=no|pump=diesel")
+
+pub const sheet_of_good_form = """
   ========================================================================
   Farm A: 1 point to settle
   Form: good
@@ -21,16 +25,40 @@ const sheet_of_good_form = """
 
   """
 
-// Plays a scene on a machine that has the tool and no files.
-fn with_tool(scene: fn()) { scenarios.run(main, autostart: false, scene) }
-
-// The same, with `wet_or_dry` as the rules, and `good_form` in the folder.
-fn with_good_form(scene: fn()) {
+// Plays a scene with `wet_or_dry` as the rules, and `good_form` in the folder.
+pub fn with_good_form(scene: fn()) {
   with_tool(() => {
     write_file("census.rules", wet_or_dry)
     write_file("forms/good", good_form)
     scene()
   })
+}
+
+// Saves forms such as "id=A|power=5 hp", in files named a.form, b.form and so on.
+pub fn save_forms(submissions: [Str]) {
+  for at, pairs in submissions {
+    write_file("forms/{Char(u8('a' + at))}.form", form_of(pairs))
+  }
+}
+
+// Returns what's printed for forms that can all be checked.
+pub fn sheets_for(census: Str, submissions: [Str]) -> Text {
+  write_file("census.rules", census)
+  save_forms(submissions)
+  run = run_command("census.rules forms")
+  expect run.exit_code == 0
+  run.stdout
+}
+
+// Runs the tool with this log, on the forms that have been saved.
+pub fn run_with_calls(log: [u8], census: Str = crop_census) -> CommandResult {
+  write_file("census.rules", census)
+  write_file("calls.csv", log)
+  run_command("census.rules forms --calls calls.csv")
+}
+
+pub fn stopped_by(message: Str) -> CommandResult {
+  CommandResult { exit_code: 2, stderr: "census-check: {message}\n" }
 }
 
 test "a folder of whole forms gives sheets, and exits with 0" with scenarios {
@@ -39,82 +67,6 @@ test "a folder of whole forms gives sheets, and exits with 0" with scenarios {
     expect run_command("census.rules forms")
       == CommandResult { stdout: "{cover}\n{sheet_of_good_form}" }
   })
-}
-
-test "bad files are listed, and the rest are still checked" with scenarios {
-  with_good_form(() => {
-    write_file("forms/big", good_form.replace("diesel", "x".repeat(1_000_000)))
-    write_file("forms/cut", good_form[..100])
-    write_file("forms/folder/inner", good_form)
-    write_file("forms/locked", good_form)
-    main_host().edit_disk(disk => disk.denied.push("forms/locked"))
-    cover = """
-      Test
-      5 files: 1 checked, 4 set aside.
-      1 farm: 1 to call.
-
-      SET ASIDE, AND NOT CHECKED
-        big: oversized: it has more than 1,000,000 bytes
-        cut: damaged: it's cut short
-        folder: it's a folder, a link or something else that isn't a plain file
-        locked: it can't be read: access is denied
-
-      """
-    expect run_command("census.rules forms") == CommandResult {
-      exit_code: 1,
-      stdout: "{cover}\n{sheet_of_good_form}",
-      stderr: "census-check: 4 files set aside, and not checked\n",
-    }
-  })
-}
-
-test "a failing disk never hides a file, or has part of one checked" with scenarios {
-  with_good_form(() => {
-    write_file("forms/other", form_of("id=B|wet=no"))
-    run = simulate(only: [:error], () => run_command("census.rules forms"))
-    if run.exit_code == 2 {
-      expect run.stdout == ""
-      return
-    }
-
-    // The simulation fails writes to standard output too.
-    if run.stderr.contains("the output is incomplete") {
-      expect run.exit_code == 3
-      return
-    }
-
-    sheet_of_other = "{"=".repeat(72)}\nFarm B: no call needed\nForm: other\n"
-    var set_aside = 0
-    for (name, sheet) in [("good", sheet_of_good_form[..]), ("other", sheet_of_other[..])] {
-      is_set_aside = run.stdout.contains("\n  {name}: it can't be read: ")
-      expect run.stdout.contains(sheet) != is_set_aside
-      if is_set_aside { set_aside += 1 }
-    }
-
-    expect run.stdout.lines()[1] == "2 files: {2 - set_aside} checked, {set_aside} set aside."
-    expect run.exit_code == if set_aside == 0 { 0 } else { 1 }
-  })
-}
-
-test "each cap can be set" with scenarios {
-  with_good_form(() => {
-    expect run_command("census.rules forms --max-form-bytes 99").stdout
-      .contains("it has more than 99 bytes")
-    expect run_command("census.rules forms --max-parts 2").stdout
-      .contains("it has more than 2 parts")
-    expect run_command("census.rules forms --max-part-bytes 5").stdout
-      .contains("a part has more than 5 bytes")
-    expect run_command("census.rules forms --max-parts 3 --max-part-bytes 6").exit_code == 0
-    for cap in ["form-bytes", "parts", "part-bytes"] {
-      expect run_command("census.rules forms --max-{cap} {Int.max_value()}").exit_code == 0
-    }
-
-    expect run_command("census.rules forms --max-parts 0").exit_code == 2
-  })
-}
-
-fn stopped_by(message: Str) -> CommandResult {
-  CommandResult { exit_code: 2, stderr: "census-check: {message}\n" }
 }
 
 test "nothing is checked without good rules and a folder" with scenarios {
@@ -126,52 +78,12 @@ test "nothing is checked without good rules and a folder" with scenarios {
   })
 }
 
-const sample_rules: [u8] = embed "../sample/census.rules"
-const sample_forms = embed "../sample/forms/"
-const sample_calls: [u8] = embed "../sample/calls.csv"
-const sample_sheets: [u8] = embed "../sample/sheets.txt"
-
-test "the sample census gives the sample sheets" with scenarios {
-  with_tool(() => {
-    write_file("sample/rules", sample_rules)
-    for (name, saved) in sample_forms { write_file("sample/forms/{name}", saved) }
-    expect run_command("sample/rules sample/forms").stdout == sample_sheets.utf8()
-  })
-}
-
-test "the sample log is used in full, and leaves one farm to call" with scenarios {
-  with_tool(() => {
-    write_file("sample/rules", sample_rules)
-    write_file("sample/calls.csv", sample_calls)
-    for (name, saved) in sample_forms { write_file("sample/forms/{name}", saved) }
-    run = run_command("sample/rules sample/forms --calls sample/calls.csv")
-    expect run.stderr == "census-check: 2 files set aside, and not checked\n"
-    expect run.stdout.lines().filter(line => line.ends_with(" to settle"))
-      == ["Farm MV-103: 2 points to settle"]
-  })
-}
-
 test "a reader that goes away ends the tool with 141" with scenarios {
   with_good_form(() => {
     process = start_command("census.rules forms")
     process.close_output()
     expect process.wait_for_exit(1m) == 141
   })
-}
-
-// Saves forms such as "id=A|power=5 hp", in files named a.form, b.form and so on.
-fn save_forms(submissions: [Str]) {
-  for at, pairs in submissions {
-    write_file("forms/{Char(u8('a' + at))}.form", form_of(pairs))
-  }
-}
-
-fn sheets_for(census: Str, submissions: [Str]) -> Text {
-  write_file("census.rules", census)
-  save_forms(submissions)
-  run = run_command("census.rules forms")
-  expect run.exit_code == 0
-  run.stdout
 }
 
 test "a dry farm isn't called for a dash, a none or a zero" with scenarios {
@@ -341,94 +253,6 @@ test "an untidy ruled-out answer doesn't steer the route or enter a sum" with sc
   })
 }
 
-test "on the route, a zero with its unit is still unclear, and two ids are still no id"
-    with scenarios {
-  with_tool(() => {
-    expect sheets_for(dry_creek, [
-      "id=A|acres=10|irrigated=4|source=well|pump=—|power=0 hp",
-      "id=B|id=C|acres=10|irrigated=0|pump=no pump",
-    ]) == """
-      Dry Creek
-      2 files: 2 checked, 0 set aside.
-      2 farms: 2 to call.
-
-      ========================================================================
-      Farm A: 1 point to settle
-      Form: a.form
-
-      [ ] UNCLEAR: the answer can't be read as a number.
-            Q7 (Water) Pump horsepower?
-              Answered: "0 hp"
-              Expected: a number from 1 to 500
-          Asked because of:
-            Q3 Acres irrigated?
-              Answered: "4"
-
-      ========================================================================
-      Farm with no id: 2 points to settle
-      Form: b.form
-
-      [ ] UNCLEAR: the form has more than one answer.
-            Q1 Farm number
-              Answered: "B, C"
-              Expected: text
-          Asked of every farm.
-
-      [ ] CONFLICT: an earlier answer rules this one out.
-            Q6 (Water) Which pump?
-              Answered: "no pump"
-          Ruled out by:
-            Q3 Acres irrigated?
-              Answered: "0"
-
-      """
-  })
-}
-
-test "the sample census finds the same conflicts in tidy and untidy answers" with scenarios {
-  with_tool(() => {
-    census = sample_rules.utf8() else panic("the sample is text")
-    farm = "farm_number=A|farmer=Ann|farm_acres=60|crop_acres=30|irrigated_acres=0"
-      + "|crops=maize|maize_acres=30|hired=no"
-    tidy = sheets_for(census, ["{farm}|wheat_acres=12|workers=3|water_source=well"])
-    expect tidy.contains("Farm A: 3 points to settle")
-
-    workers = each("a few", "6000")
-    expect sheets_for(census, [
-      "{farm}|wheat_acres=12 acres|workers={workers}|water_source=borehole",
-    ])
-      == tidy
-        .replace(`"12"`, `"12 acres"`)
-        .replace(`"3"`, "\"{workers}\"")
-        .replace(`"well"`, `"borehole"`)
-  })
-}
-
-test "a form with a wiped stretch is set aside, and its lost answers get no call" with scenarios {
-  with_good_form(() => {
-    // The stretch runs from one answer to a later one, or from one field's name to a later one's.
-    (first, last, filler, reason) = each(
-      ("17", "sel", u8(0), "the answer to id isn't UTF-8 text"),
-      ("et\"", "mp\"", u8(0xff), "a part's header isn't UTF-8"),
-    )
-    var saved = copy form_of("id=A17|wet=yes|pump=diesel").bytes
-    start = saved.find_bytes(first) else panic("it's in the form")
-    end = saved.find_bytes(last) else panic("it's in the form")
-    for at in start..end { saved[at] = filler }
-
-    write_file("forms/good", saved)
-    expect run_command("census.rules forms").stdout == """
-      Test
-      1 file: 0 checked, 1 set aside.
-      0 farms: 0 to call.
-
-      SET ASIDE, AND NOT CHECKED
-        good: damaged: {reason}
-
-      """
-  })
-}
-
 test "an id or a contact that the farmer was told to skip isn't used" with scenarios {
   with_tool(() => {
     census = """
@@ -451,57 +275,6 @@ test "an id or a contact that the farmer was told to skip isn't used" with scena
       Form: b.form
 
       """
-  })
-}
-
-test "an answer that's repeated in another spelling is still one answer" with scenarios {
-  with_tool(() => {
-    expect sheets_for(dry_creek, [
-      "id=a1|id=A1|acres=5|acres=5.0|irrigated=2|source=Well|source=well|pump=hand|power=1",
-    ]) == """
-      Dry Creek
-      1 file: 1 checked, 0 set aside.
-      1 farm: 0 to call.
-
-      ========================================================================
-      Farm a1: no call needed
-      Form: a.form
-
-      """
-  })
-}
-
-test "a form that's wiped from inside a field that the rules don't name is set aside"
-    with scenarios {
-  with_tool(() => {
-    write_file("census.rules", dry_creek)
-    write_file("forms/a.form", form_of("id=A|saved_by=front{"\u{0}".repeat(62)}|irrigated=0"))
-    with_photo = form_of("id=B|photo=GIF89a\u{1}\u{0}\u{1}\u{0};|acres=40|irrigated=0")
-    write_file("forms/b.form", with_file_name(with_photo, "photo", "field.gif"))
-    write_file("forms/c.form", form_of("id=C|saved_by=front desk|acres=40|irrigated=0"))
-    run = run_command("census.rules forms")
-    expect run.stdout == """
-      Dry Creek
-      3 files: 2 checked, 1 set aside.
-      2 farms: 0 to call.
-
-      SET ASIDE, AND NOT CHECKED
-        a.form: damaged: the answer to saved_by isn't UTF-8 text
-
-      ========================================================================
-      Farm B: no call needed
-      Form: b.form
-
-      Ignored, since the rules have no such field: photo
-
-      ========================================================================
-      Farm C: no call needed
-      Form: c.form
-
-      Ignored, since the rules have no such field: saved_by
-
-      """
-    expect run.exit_code == 1
   })
 }
 
@@ -787,89 +560,6 @@ test "a word for none is a good answer to an optional id" with scenarios {
 
       """
   })
-}
-
-test "an invisible character is a space" with scenarios {
-  with_tool(() => {
-    expect sheets_for(dry_creek, [
-      "id=A|acres=40|irrigated=0|pump=\u{200b}",
-      "id=B|acres=\u{feff}40 \u{200b}|irrigated=5|source=well|pump= \u{2060}\u{200b} |power=1",
-      "id=C|acres=40|irrigated=0|pump=none\u{200b}",
-    ]) == """
-      Dry Creek
-      3 files: 3 checked, 0 set aside.
-      3 farms: 1 to call.
-
-      ========================================================================
-      Farm B: 1 point to settle
-      Form: b.form
-
-      [ ] MISSING: a required question was left blank.
-            Q6 (Water) Which pump?
-              Expected: text
-          Asked because of:
-            Q3 Acres irrigated?
-              Answered: "5"
-
-      ========================================================================
-      Farm A: no call needed
-      Form: a.form
-
-      ========================================================================
-      Farm C: no call needed
-      Form: c.form
-
-      """
-  })
-}
-
-test "a byte-order mark, empty lines or a folded header don't get a form set aside" with scenarios {
-  with_tool(() => {
-    write_file("census.rules", dry_creek)
-    for (id, start) in [
-      ("A", "\u{feff}"),
-      ("B", "\r\n\r\n"),
-      ("C", "Content-Type: multipart/form-data;\r\n boundary=XyZ\r\n\r\n"),
-      ("D", "\u{feff}\nContent-Type: multipart/form-data;\r\n\tboundary=XyZ\r\n\r\n"),
-      ("E", "\u{feff}\r\n40\r\n"),
-    ] {
-      write_file("forms/{id.lower_ascii()}.form", start + form_of("id={id}|acres=40|irrigated=0"))
-    }
-
-    run = run_command("census.rules forms")
-    expect run.stdout == """
-      Dry Creek
-      5 files: 4 checked, 1 set aside.
-      4 farms: 0 to call.
-
-      SET ASIDE, AND NOT CHECKED
-        e.form: it isn't a saved form
-
-      ========================================================================
-      Farm A: no call needed
-      Form: a.form
-
-      ========================================================================
-      Farm B: no call needed
-      Form: b.form
-
-      ========================================================================
-      Farm C: no call needed
-      Form: c.form
-
-      ========================================================================
-      Farm D: no call needed
-      Form: d.form
-
-      """
-    expect run.exit_code == 1
-  })
-}
-
-fn run_with_calls(log: [u8], census: Str = crop_census) -> CommandResult {
-  write_file("census.rules", census)
-  write_file("calls.csv", log)
-  run_command("census.rules forms --calls calls.csv")
 }
 
 test "a change can clear a point, or open a new question" with scenarios {
@@ -1676,43 +1366,6 @@ test "any option that's given twice stops the run, even with the same value" wit
         expect run.stderr.contains("{option} was given twice")
       }
     }
-  })
-}
-
-test "the rules give the same sheets whichever line end they have" with scenarios {
-  with_tool(() => {
-    lines = just_acres + "\n# A check\nconflict \"Too large.\" if acres > 100\n"
-    census = lines.replace("\n", each("\n", "\r\n", "\r"))
-    expect sheets_for(census, ["farm=A|acres=200", "farm=B|acres=20"]) == """
-      C
-      2 files: 2 checked, 0 set aside.
-      2 farms: 1 to call.
-
-      ========================================================================
-      Farm A: 1 point to settle
-      Form: a.form
-
-      [ ] CONFLICT: Too large.
-            Q2 Acres?
-              Answered: "200"
-
-      ========================================================================
-      Farm B: no call needed
-      Form: b.form
-
-      """
-  })
-}
-
-test "a mistake's place counts each kind of line end once" with scenarios {
-  with_good_form(() => {
-    write_file(
-      "census.rules",
-      "census \"C\"\r\n# The farm\rquestion acres \"Acres?\" number\n# A check\r"
-        + "conflict \"Too large.\" if acers > 100\r",
-    )
-    expect run_command("census.rules forms")
-      == stopped_by("census.rules:5:26: no earlier question is named `acers`")
   })
 }
 
