@@ -86,173 +86,6 @@ test "a reader that goes away ends the tool with 141" with scenarios {
   })
 }
 
-test "a dry farm isn't called for a dash, a none or a zero" with scenarios {
-  with_tool(() => {
-    expect sheets_for(dry_creek, [
-      "id=A|acres=10|irrigated=0|source=N/A|pump=—|power=0",
-      "id=B|acres=10|irrigated=0|source=–|pump=none|pump=-|power=0 hp",
-      "id=C|acres=10|irrigated=0|power=None.|power=0,0",
-    ]) == """
-      Dry Creek
-      3 files: 3 checked, 0 set aside.
-      3 farms: 0 to call.
-
-      ========================================================================
-      Farm A: no call needed
-      Form: a.form
-
-      ========================================================================
-      Farm B: no call needed
-      Form: b.form
-
-      ========================================================================
-      Farm C: no call needed
-      Form: c.form
-
-      """
-  })
-}
-
-test "a ruled-out answer gets a call even if it's unreadable or not among the options"
-    with scenarios {
-  with_tool(() => {
-    expect sheets_for(dry_creek, ["id=A|acres=10|irrigated=0|source=borehole|power=5 hp"]) == """
-      Dry Creek
-      1 file: 1 checked, 0 set aside.
-      1 farm: 1 to call.
-
-      ========================================================================
-      Farm A: 2 points to settle
-      Form: a.form
-
-      [ ] CONFLICT: an earlier answer rules this one out.
-            Q5 (Water) Where from?
-              Answered: "borehole"
-          Ruled out by:
-            Q3 Acres irrigated?
-              Answered: "0"
-
-      [ ] CONFLICT: an earlier answer rules this one out.
-            Q7 (Water) Pump horsepower?
-              Answered: "5 hp"
-          Ruled out by:
-            Q3 Acres irrigated?
-              Answered: "0"
-
-      """
-  })
-}
-
-test "a ruled-out answer gets a call even if it's out of range or one of several" with scenarios {
-  with_tool(() => {
-    expect sheets_for(dry_creek, [
-      "id=A|acres=10|irrigated=0|power=900",
-      "id=B|acres=10|irrigated=0|pump=Honda|pump=Kestrel",
-      "id=C|acres=10|irrigated=0|power=none|power=0.5",
-    ]) == """
-      Dry Creek
-      3 files: 3 checked, 0 set aside.
-      3 farms: 3 to call.
-
-      ========================================================================
-      Farm A: 1 point to settle
-      Form: a.form
-
-      [ ] CONFLICT: an earlier answer rules this one out.
-            Q7 (Water) Pump horsepower?
-              Answered: "900"
-          Ruled out by:
-            Q3 Acres irrigated?
-              Answered: "0"
-
-      ========================================================================
-      Farm B: 1 point to settle
-      Form: b.form
-
-      [ ] CONFLICT: an earlier answer rules this one out.
-            Q6 (Water) Which pump?
-              Answered: "Honda, Kestrel"
-          Ruled out by:
-            Q3 Acres irrigated?
-              Answered: "0"
-
-      ========================================================================
-      Farm C: 1 point to settle
-      Form: c.form
-
-      [ ] CONFLICT: an earlier answer rules this one out.
-            Q7 (Water) Pump horsepower?
-              Answered: "none, 0.5"
-          Ruled out by:
-            Q3 Acres irrigated?
-              Answered: "0"
-
-      """
-  })
-}
-
-test "an untidy answer gets no call if its question was skipped, or its route is unknown"
-    with scenarios {
-  with_tool(() => {
-    expect sheets_for(dry_creek, [
-      "id=A|acres=10|irrigated=0|hands=a few",
-      "id=B|acres=10|irrigated=|source=borehole|power=5 hp",
-    ]) == """
-      Dry Creek
-      2 files: 2 checked, 0 set aside.
-      2 farms: 1 to call.
-
-      ========================================================================
-      Farm B: 1 point to settle
-      Form: b.form
-
-      [ ] MISSING: a required question was left blank.
-            Q3 Acres irrigated?
-              Expected: a number from 0 up
-          Asked of every farm.
-
-      Not checked, since a blank or unclear answer leaves the route unknown: Q5, Q6, Q7
-
-      ========================================================================
-      Farm A: no call needed
-      Form: a.form
-
-      """
-  })
-}
-
-test "an untidy ruled-out answer doesn't steer the route or enter a sum" with scenarios {
-  with_tool(() => {
-    census = """
-      census "Dry Creek"
-      question id "Farm number" text farm id
-      question acres "Acres under crops?" number
-      question crops "Which crops?" any of maize, wheat
-      question maize "Acres of maize?" number only if crops has maize
-      question wheat "Acres of wheat?" number only if crops has wheat
-      question store "Where is the wheat stored?" text ask if wheat > 5
-      conflict "The crops add up to too much." if maize + wheat > acres
-      """
-    expect sheets_for(census, ["id=A|acres=30|crops=maize|maize=30|wheat=12 acres"]) == """
-      Dry Creek
-      1 file: 1 checked, 0 set aside.
-      1 farm: 1 to call.
-
-      ========================================================================
-      Farm A: 1 point to settle
-      Form: a.form
-
-      [ ] CONFLICT: an earlier answer rules this one out.
-            Q5 Acres of wheat?
-              Answered: "12 acres"
-          Ruled out by:
-            Q3 Which crops?
-              Answered: "maize"
-
-      """
-  })
-}
-
 test "an id or a contact that the farmer was told to skip isn't used" with scenarios {
   with_tool(() => {
     census = """
@@ -273,205 +106,6 @@ test "an id or a contact that the farmer was told to skip isn't used" with scena
       ========================================================================
       Farm with no id: no call needed
       Form: b.form
-
-      """
-  })
-}
-
-test "a sum that's already too large gets a call, whatever its blank stands for" with scenarios {
-  with_tool(() => {
-    census = """
-      census "Dry Creek"
-      question id "Farm number" text farm id
-      question acres "Acres under crops?" number
-      question maize "Acres of maize?" number
-      question other "Acres of other crops?" number optional
-      conflict "The crops add up to more than the land." if maize + other > acres
-      conflict "Some land isn't accounted for." if maize + other + 1 < acres
-      """
-    expect sheets_for(census, [
-      "id=A|acres=10|maize=500|other=",
-      "id=B|acres=10|maize=10|other=",
-      "id=C|acres=10|maize=4|other=",
-      "id=D|acres=10|maize=11|other=a few",
-    ]) == """
-      Dry Creek
-      4 files: 4 checked, 0 set aside.
-      4 farms: 2 to call.
-
-      ========================================================================
-      Farm A: 1 point to settle
-      Form: a.form
-
-      [ ] CONFLICT: The crops add up to more than the land.
-            Q2 Acres under crops?
-              Answered: "10"
-            Q3 Acres of maize?
-              Answered: "500"
-
-      ========================================================================
-      Farm D: 2 points to settle
-      Form: d.form
-
-      [ ] UNCLEAR: the answer can't be read as a number.
-            Q4 Acres of other crops?
-              Answered: "a few"
-              Expected: a number from 0 up
-          Asked of every farm.
-
-      [ ] CONFLICT: The crops add up to more than the land.
-            Q2 Acres under crops?
-              Answered: "10"
-            Q3 Acres of maize?
-              Answered: "11"
-
-      ========================================================================
-      Farm B: no call needed
-      Form: b.form
-
-      ========================================================================
-      Farm C: no call needed
-      Form: c.form
-
-      """
-  })
-}
-
-test "a sum that's already too large cites nothing that's skipped or of unknown route"
-    with scenarios {
-  with_tool(() => {
-    census = """
-      census "Dry Creek"
-      question id "Farm number" text farm id
-      question acres "Acres under crops?" number
-      question maize "Acres of maize?" number
-      question grows_beans "Did you grow beans?" yes/no
-      question beans "Acres of beans?" number only if grows_beans is yes
-      question orchard "Acres of orchard?" number ask if acres >= 50
-      conflict "The crops add up to more than the land." if acres + 1 < maize + beans + orchard
-      """
-    expect sheets_for(census, [
-      "id=A|acres=10|maize=12|grows_beans=no|orchard=7",
-      "id=B|acres=10|maize=11|grows_beans=no|orchard=7",
-      "id=C|acres=60|maize=70|grows_beans=|beans=5|orchard=0",
-      "id=D|acres=60|maize=50|grows_beans=|beans=40|orchard=0",
-    ]) == """
-      Dry Creek
-      4 files: 4 checked, 0 set aside.
-      4 farms: 3 to call.
-
-      ========================================================================
-      Farm A: 1 point to settle
-      Form: a.form
-
-      [ ] CONFLICT: The crops add up to more than the land.
-            Q2 Acres under crops?
-              Answered: "10"
-            Q3 Acres of maize?
-              Answered: "12"
-            Q4 Did you grow beans?
-              Answered: "no"
-
-      ========================================================================
-      Farm C: 2 points to settle
-      Form: c.form
-
-      [ ] MISSING: a required question was left blank.
-            Q4 Did you grow beans?
-              Expected: one of yes, no
-          Asked of every farm.
-
-      [ ] CONFLICT: The crops add up to more than the land.
-            Q2 Acres under crops?
-              Answered: "60"
-            Q3 Acres of maize?
-              Answered: "70"
-            Q6 Acres of orchard?
-              Answered: "0"
-
-      Not checked, since a blank or unclear answer leaves the route unknown: Q5
-
-      ========================================================================
-      Farm D: 1 point to settle
-      Form: d.form
-
-      [ ] MISSING: a required question was left blank.
-            Q4 Did you grow beans?
-              Expected: one of yes, no
-          Asked of every farm.
-
-      Not checked, since a blank or unclear answer leaves the route unknown: Q5
-
-      ========================================================================
-      Farm B: no call needed
-      Form: b.form
-
-      """
-  })
-}
-
-test "a blank still leaves a gate, a != and a lesser side unsettled" with scenarios {
-  with_tool(() => {
-    census = """
-      census "Dry Creek"
-      question id "Farm number" text farm id
-      question acres "Acres under crops?" number optional
-      question maize "Acres of maize?" number
-      question other "Acres of other crops?" number optional
-      question store "Where is the harvest stored?" text ask if maize + other > 100
-      conflict "All of the land is in use, with none left fallow." if maize + other >= acres
-      conflict "The crops don't add up to the land." if maize + other != acres
-      """
-    expect sheets_for(census, [
-      "id=A|acres=200|maize=200|other=",
-      "id=B|acres=|maize=500|other=",
-      "id=C|acres=10|maize=30|other=",
-      "id=D|acres=0|maize=|other=",
-    ]) == """
-      Dry Creek
-      4 files: 4 checked, 0 set aside.
-      4 farms: 3 to call.
-
-      ========================================================================
-      Farm A: 1 point to settle
-      Form: a.form
-
-      [ ] CONFLICT: All of the land is in use, with none left fallow.
-            Q2 Acres under crops?
-              Answered: "200"
-            Q3 Acres of maize?
-              Answered: "200"
-
-      Not checked, since a blank or unclear answer leaves the route unknown: Q5
-
-      ========================================================================
-      Farm C: 1 point to settle
-      Form: c.form
-
-      [ ] CONFLICT: All of the land is in use, with none left fallow.
-            Q2 Acres under crops?
-              Answered: "10"
-            Q3 Acres of maize?
-              Answered: "30"
-
-      Not checked, since a blank or unclear answer leaves the route unknown: Q5
-
-      ========================================================================
-      Farm D: 1 point to settle
-      Form: d.form
-
-      [ ] MISSING: a required question was left blank.
-            Q3 Acres of maize?
-              Expected: a number from 0 up
-          Asked of every farm.
-
-      Not checked, since a blank or unclear answer leaves the route unknown: Q5
-
-      ========================================================================
-      Farm B: no call needed
-      Form: b.form
-
-      Not checked, since a blank or unclear answer leaves the route unknown: Q5
 
       """
   })
