@@ -59,6 +59,11 @@ pub fn with_file_name(form: Str, field: Str, file_name: Str) -> Text {
   form.replace("name=\"{field}\"", "name=\"{field}\"; filename=\"{file_name}\"")
 }
 
+// Says that the field of this name is in a transfer encoding.
+pub fn with_encoding(form: Str, field: Str, encoding: Str) -> Text {
+  form.replace("name=\"{field}\"", "name=\"{field}\"\r\nContent-Transfer-Encoding: {encoding}")
+}
+
 pub fn checked(census: Questionnaire, pairs: Str) -> CheckedForm {
   forms.check(census, form_of(pairs), roomy)
 }

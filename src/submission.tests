@@ -1,5 +1,5 @@
 // These tests call the real Go code.
-import ./helpers { form_of, roomy }
+import ./helpers { form_of, roomy, with_encoding }
 
 const whole: Text = form_of("acres=12|wet=|pump=diesel")
 const headers = "POST /census HTTP/1.1\r\ncontent-type: multipart/form-data; boundary=\"XyZ\"\r\n"
@@ -62,9 +62,7 @@ test "other damage has its reason" {
   expect open("{headers}Host: \u{0}\r\n\r\n{whole}", roomy) fails Refusal.wiped_http_header
 }
 
-fn encoded(encoding: Str, value: Str) -> Text {
-  form_of("a={value}").replace("\r\n\r\n", "\r\nContent-Transfer-Encoding: {encoding}\r\n\r\n")
-}
+fn encoded(encoding: Str, value: Str) -> Text { with_encoding(form_of("a={value}"), "a", encoding) }
 
 test "an encoding is undone or refused" {
   expect pairs_in(encoded("quoted-printable", "caf=C3=A9")) == "a=café"

@@ -268,3 +268,67 @@ test "an accepted point is open again if what it quotes has changed" with scenar
     expect run_with_calls(log) == CommandResult { stdout: sheets }
   })
 }
+
+test "an accept closes each rule with its message, and a change reopens just those that quote it"
+    with scenarios {
+  with_tool(() => {
+    census = """
+      census "C"
+      question farm "Farm number" text farm id
+      question acres "Acres?" number
+      question wet "Irrigated acres?" number
+      conflict "Too wet." if wet > acres
+      conflict "Too wet." if wet > 100
+      """
+    save_forms(["farm=A|acres=10|wet=150", "farm=B|acres=10|wet=150"])
+    log = """
+      a.form,accept,Too wet.,Waters a pasture
+      b.form,accept,Too wet.,Waters a pasture
+      b.form,change,Q2,10.0
+
+      """
+    sheets = """
+      C
+      2 files: 2 checked, 0 set aside.
+      2 farms: 1 to call.
+
+      ========================================================================
+      Farm B: 1 point to settle
+      Form: b.form
+
+      Changed by phone:
+            Q2 Acres?
+              Was: "10"
+              Now: "10.0"
+
+      [ ] CONFLICT: Too wet.
+            Q2 Acres?
+              Answered: "10.0"
+            Q3 Irrigated acres?
+              Answered: "150"
+
+      [x] CONFLICT: Too wet.
+            Q3 Irrigated acres?
+              Answered: "150"
+          Accepted: "Waters a pasture"
+
+      ========================================================================
+      Farm A: no call needed
+      Form: a.form
+
+      [x] CONFLICT: Too wet.
+            Q2 Acres?
+              Answered: "10"
+            Q3 Irrigated acres?
+              Answered: "150"
+          Accepted: "Waters a pasture"
+
+      [x] CONFLICT: Too wet.
+            Q3 Irrigated acres?
+              Answered: "150"
+          Accepted: "Waters a pasture"
+
+      """
+    expect run_with_calls(log, census) == CommandResult { stdout: sheets }
+  })
+}

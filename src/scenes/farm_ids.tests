@@ -261,3 +261,43 @@ test "a change that takes an id off the route parts its form from the farm" with
     expect run.stdout.count("Farm F1: no call needed") == 2
   })
 }
+
+test "ids that are equal numbers name one farm, as its first file wrote it" with scenarios {
+  with_tool(() => {
+    census = just_acres.replace("text farm id", "whole number farm id")
+    expect sheets_for(census, [
+      "farm=07|acres=20",
+      "farm=1,200|acres=5",
+      "farm=7.0|acres=25",
+      "farm=1200|acres=5.0",
+    ]) == """
+      C
+      4 files: 4 checked, 0 set aside.
+      2 farms: 1 to call.
+
+      ========================================================================
+      Farm 07: 1 point to settle
+      This farm has 2 forms. Each was checked by itself.
+
+      [ ] DIFFERENT: the farm's forms disagree.
+            Q2 Acres?
+              a.form: "20"
+              c.form: "25"
+
+      Form: a.form
+
+      ------------------------------------------------------------------------
+      Form: c.form
+
+      ========================================================================
+      Farm 1,200: no call needed
+      This farm has 2 forms. Each was checked by itself.
+
+      Form: b.form
+
+      ------------------------------------------------------------------------
+      Form: d.form
+
+      """
+  })
+}

@@ -1,8 +1,8 @@
 // Which files are set aside, and that the rest are still checked.
 import server/scenarios { CommandResult, main_host, run_command, write_file }
-import ../helpers { form_of, with_file_name }
-import ../main { good_form, sheet_of_good_form, with_good_form, with_tool }
-import ./censuses { dry_creek }
+import ../helpers { form_of, with_encoding, with_file_name }
+import ../main { good_form, save_forms, sheet_of_good_form, with_good_form, with_tool }
+import ./censuses { dry_creek, just_acres }
 
 test "bad files are listed, and the rest are still checked" with scenarios {
   with_good_form(() => {
@@ -172,6 +172,99 @@ test "a byte-order mark, empty lines or a folded header don't get a form set asi
       ========================================================================
       Farm D: no call needed
       Form: d.form
+
+      """
+    expect run.exit_code == 1
+  })
+}
+
+const with_remarks: Text = just_acres + ` question note "Remarks" text optional`
+
+test "a form may be as large as the caps on bytes, and no larger" with scenarios {
+  with_tool(() => {
+    write_file("census.rules", with_remarks)
+    at_the_caps = "farm=A|acres=20|note=sixsix"
+    save_forms([at_the_caps, "farm=B|acres=200|note=sixsix", "farm=C|acres=1,000.5"])
+    size = form_of(at_the_caps).size
+    run = run_command("census.rules forms --max-form-bytes {size} --max-part-bytes 6")
+    expect run.stdout == """
+      C
+      3 files: 1 checked, 2 set aside.
+      1 farm: 0 to call.
+
+      SET ASIDE, AND NOT CHECKED
+        b.form: oversized: it has more than {size} bytes
+        c.form: oversized: a part has more than 6 bytes
+
+      ========================================================================
+      Farm A: no call needed
+      Form: a.form
+
+      """
+    expect run.exit_code == 1
+  })
+}
+
+test "a blank and a field that the rules don't name both count as parts" with scenarios {
+  with_tool(() => {
+    write_file("census.rules", with_remarks)
+    save_forms(["farm=A|acres=20|submit=Send", "farm=B|acres=20|note=|submit=Send"])
+    run = run_command("census.rules forms --max-parts 3")
+    expect run.stdout == """
+      C
+      2 files: 1 checked, 1 set aside.
+      1 farm: 0 to call.
+
+      SET ASIDE, AND NOT CHECKED
+        b.form: oversized: it has more than 3 parts
+
+      ========================================================================
+      Farm A: no call needed
+      Form: a.form
+
+      Ignored, since the rules have no such field: submit
+
+      """
+    expect run.exit_code == 1
+  })
+}
+
+test "each kind of damage has its reason, and an encoding or a true length is no damage"
+    with scenarios {
+  with_tool(() => {
+    whole = form_of("farm=X|acres=20")
+    headers = "POST / HTTP/1.1\r\nContent-Type: multipart/form-data; boundary=XyZ\r\n"
+    printable = form_of("farm=Pe=C3=B1a|acres=20")
+    write_file("census.rules", with_remarks)
+    write_file("forms/a.form", with_encoding(printable, "farm", "quoted-printable"))
+    write_file("forms/b.form", with_encoding(form_of("farm=Qg==|acres=20"), "farm", "base64"))
+    write_file("forms/c.form", whole.replace(`name="acres"`, `nome="acres"`))
+    write_file("forms/d.form", whole + whole)
+    write_file("forms/e.form", "{headers}Content-Length: {whole.size + 1}\r\n\r\n{whole}")
+    write_file("forms/f.form", "{headers}Content-Length: {whole.size}\r\n\r\n{whole}")
+    write_file("forms/g.form", form_of("cows=4"))
+    write_file("forms/old/h.form", whole)
+    run = run_command("census.rules forms")
+    expect run.stdout == """
+      C
+      8 files: 2 checked, 6 set aside.
+      2 farms: 0 to call.
+
+      SET ASIDE, AND NOT CHECKED
+        b.form: a part is in a transfer encoding that can't be read
+        c.form: damaged: a part has no field name
+        d.form: damaged: its boundaries and its parts don't match
+        e.form: damaged: it's cut short
+        g.form: it has none of this census's questions
+        old: it's a folder, a link or something else that isn't a plain file
+
+      ========================================================================
+      Farm Peña: no call needed
+      Form: a.form
+
+      ========================================================================
+      Farm X: no call needed
+      Form: f.form
 
       """
     expect run.exit_code == 1

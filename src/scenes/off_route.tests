@@ -169,3 +169,64 @@ test "an untidy ruled-out answer doesn't steer the route or enter a sum" with sc
       """
   })
 }
+
+test "a gate on a ruled-out answer only rules its question out if it wouldn't hold for 0"
+    with scenarios {
+  with_tool(() => {
+    census = """
+      census "C"
+      question farm "Farm number" text farm id
+      question wet "Irrigated?" yes/no
+      question crops "Crops?" any of maize, rice
+      question hp "Horsepower?" number only if wet is yes
+      question rain "Rain-fed acres?" number ask if wet is not yes and crops lacks rice or hp > 50
+      question small "Small pump's make?" text only if hp < 5
+      question big "Large pump's make?" text only if hp >= 5
+      """
+    expect sheets_for(census, [
+      "farm=A|wet=no|crops=maize|small=Wren|big=Heron",
+      "farm=B|wet=no|crops=rice",
+      "farm=C|wet=yes|crops=rice|hp=60|big=Heron",
+    ]) == """
+      C
+      3 files: 3 checked, 0 set aside.
+      3 farms: 2 to call.
+
+      ========================================================================
+      Farm A: 2 points to settle
+      Form: a.form
+
+      [ ] MISSING: a required question was left blank.
+            Q5 Rain-fed acres?
+              Expected: a number from 0 up
+          Asked because of:
+            Q2 Irrigated?
+              Answered: "no"
+            Q3 Crops?
+              Answered: "maize"
+
+      [ ] CONFLICT: an earlier answer rules this one out.
+            Q7 Large pump's make?
+              Answered: "Heron"
+          Ruled out by:
+            Q2 Irrigated?
+              Answered: "no"
+
+      ========================================================================
+      Farm C: 1 point to settle
+      Form: c.form
+
+      [ ] MISSING: a required question was left blank.
+            Q5 Rain-fed acres?
+              Expected: a number from 0 up
+          Asked because of:
+            Q4 Horsepower?
+              Answered: "60"
+
+      ========================================================================
+      Farm B: no call needed
+      Form: b.form
+
+      """
+  })
+}
