@@ -25,6 +25,10 @@ test "a form for some other survey is refused" {
   expect checked(small_census(), "cows=4") fails Refusal.no_known_field
 }
 
+test "a field that isn't text is the reason, even on a form for some other survey" {
+  expect checked(small_census(), "cows=\u{0}|goats=\u{0}") fails Refusal.not_text("cows")
+}
+
 test "a field has to be UTF-8 text, unless it's an attachment that answers no question" {
   field = each("id", "photo")
   byte: u8 = each(0, 0xff)

@@ -62,6 +62,62 @@ test "other damage has its reason" {
   expect open("{headers}Host: \u{0}\r\n\r\n{whole}", roomy) fails Refusal.wiped_http_header
 }
 
+// Faults that a form can have together, in the order that decides which one it's refused for.
+type Fault =
+  | too_large
+  | wrong_content_type
+  | under_its_length
+  | text_before_start
+  | garbled_header
+  | text_after_end
+  | no_end
+  | second_disposition
+  | header_without_colon
+  | too_many_parts
+  | part_too_large
+  | part_lost_by_go
+  | unnamed_part
+  | unknown_encoding
+  | wiped_http_header
+
+// Each fault is in a part of its own. A ? stands for a byte that isn't UTF-8.
+fn refusal_of(faults: [Fault]) -> Refusal? {
+  var head = copy headers, body = form_of("a=1|b=2|c=3|d=four|e=5|f=6|g=7|h=8|i=9"), caps = roomy
+  for fault in faults {
+    match fault {
+      :too_large => caps.form_bytes = 1
+      :wrong_content_type => head = head.replace("multipart/form-data", "text/plain")
+      :under_its_length => head.add("Content-Length: 9999\r\n")
+      :text_before_start => body = "Dear office,\r\n{body}"
+      :garbled_header => body = body.replace(`"a"`, `"a?"`)
+      :text_after_end => body.add("Yours, Ann\r\n")
+      :no_end => body = body.replace("--XyZ--\r\n", "")
+      :second_disposition => body = body.replace("\n2\r", "\nContent-Disposition: 2\r")
+      :header_without_colon => body = body.replace("\r\n\r\n3", "\r\n3")
+      :too_many_parts => caps.parts = 7
+      :part_too_large => caps.part_bytes = 3
+      :part_lost_by_go => body = body.replace("5\r\n", "5\n")
+      :unnamed_part => body = body.replace(`name="g"`, `nome="g"`)
+      :unknown_encoding => body = with_encoding(body, "h", "base64")
+      :wiped_http_header => head.add("Host: \u{0}\r\n")
+    }
+  }
+
+  _ = open("{head}\r\n{body}".bytes.replace("?", [0xff]), caps) catch refusal { return refusal }
+  none
+}
+
+test "a form with two faults is refused for the one that comes first" {
+  for at, first in Fault.all {
+    expect refusal_of([first]) is not none
+    for second in Fault.all[at + 1..] {
+      // There's no text after an end that's missing.
+      if (first, second) == (:text_after_end, :no_end) { continue }
+      expect refusal_of([first, second]) == refusal_of([first])
+    }
+  }
+}
+
 fn encoded(encoding: Str, value: Str) -> Text { with_encoding(form_of("a={value}"), "a", encoding) }
 
 test "an encoding is undone or refused" {
