@@ -2,6 +2,7 @@
 import ./answers { Answer }
 import ./forms { CheckedForm }
 import ./pieces
+import ./printable { one_line }
 import ./questionnaire { Questionnaire }
 import ./route { Step }
 import ./sheet
@@ -134,10 +135,9 @@ fn point(census: Questionnaire, farm: [Replies], at: Size) -> Text {
 fn line(form: Replies, at: Size) -> Text {
   claim result.is_empty() == (form.to(at) is none)
   claim if form.to(at) is some(compared) {
-    result.contains(sheet.on_one_line(form.file_name))
-      and result.contains(sheet.quoted(compared.sent))
+    result.contains(one_line(form.file_name)) and result.contains(sheet.quoted(compared.sent))
   }
 
   reply = form.to(at) else return ""
-  "        {sheet.on_one_line(form.file_name)}: {sheet.quoted(reply.sent)}\n"
+  "        {one_line(form.file_name)}: {sheet.quoted(reply.sent)}\n"
 }

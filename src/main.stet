@@ -9,10 +9,10 @@ import system
 import ./calls { Call }
 import ./forms
 import ./notation
+import ./printable { short_line }
 import ./questionnaire { Questionnaire }
 import ./report { Report }
 import ./settling
-import ./sheet { shown }
 import ./submission { Cap, Caps, Refusal }
 
 // Prints a callback sheet for each farm in a folder of saved census forms.
@@ -48,7 +48,7 @@ fn read_calls(census: Questionnaire, given: cli.File?) -> List<Call> {
   file = given else return []
   log = io.read(file.path()) catch e { fail Failure { message: e.unquoted() } }
   calls.parse(census, log) catch e {
-    fail Failure { message: "{file}: row {e.row}: {shown(e.mistake.message())}" }
+    fail Failure { message: "{file}: row {e.row}: {short_line(e.mistake.message())}" }
   }
 }
 

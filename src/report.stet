@@ -4,9 +4,10 @@ import ./calls { Call }
 import ./differences { Replies }
 import ./forms { CheckedForm }
 import ./pieces
+import ./printable { one_line, short_line }
 import ./questionnaire { Questionnaire }
 import ./route
-import ./sheet { on_one_line, shown }
+import ./sheet
 import ./submission { Refusal }
 
 pub type Report {
@@ -99,7 +100,7 @@ fn farm_of(census: Questionnaire, file_name: Str, form: CheckedForm) -> (FarmKey
 
   id = form.farm_id(census) else return (FarmKey.file(file_name), "Farm with no id")
   key = if id.is_on_route { FarmKey.id(id.meaning) } else { FarmKey.file(file_name) }
-  (key, "Farm {shown(id.written)}")
+  (key, "Farm {short_line(id.written)}")
 }
 
 // Whatever is written in an id off the route, that form shares a sheet with no other file's. So it
@@ -169,9 +170,9 @@ pub fn Report.add_set_aside(edit self, file_name: Str, refusal: Refusal) {
 }
 
 fn set_aside_line(file_name: Str, refusal: Refusal) -> Text {
-  claim result.starts_with("  {on_one_line(file_name)}: ")
+  claim result.starts_with("  {one_line(file_name)}: ")
 
-  "  {on_one_line(file_name)}: {shown(reason(refusal))}\n"
+  "  {one_line(file_name)}: {short_line(reason(refusal))}\n"
 }
 
 pub fn Report.add_unused(edit self, rows: [Call], why: WhyUnused) {
@@ -269,7 +270,7 @@ fn unused_text(unused: [UnusedCall]) -> Text {
 }
 
 fn unused_line(call: UnusedCall) -> Text {
-  "  row {call.row}: {on_one_line(call.file_name)} {call.why.words}\n"
+  "  row {call.row}: {one_line(call.file_name)} {call.why.words}\n"
 }
 
 type Totals { checked: Size, set_aside: Size, farms: Size, calls: Size }

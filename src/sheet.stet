@@ -1,37 +1,10 @@
 // Writes what a clerk needs for a call about one form.
-import printf
-import unicode
 import ./answers { Amount, Bounds, Flaw, Kind }
 import ./findings { Finding }
 import ./forms { CheckedForm }
 import ./pieces
+import ./printable { one_line, short_line, short_list }
 import ./questionnaire { Questionnaire }
-
-const max_shown_width = 160
-
-// Makes outside text fit on one line, so that it can't pass for part of the sheet or steer a
-// terminal.
-pub fn on_one_line(text: Str) -> Text {
-  claim every byte in result.bytes { byte >= ' ' and byte != 127 }
-
-  printf.replace_control_chars(text.replace("\r\n", " ").replace("\n", " "))
-}
-
-// The same, and shortened if it's long.
-pub fn shown(text: Str) -> Text {
-  claim every byte in result.bytes { byte >= ' ' and byte != 127 }
-
-  unicode.truncate(on_one_line(text), max_shown_width, "…")
-}
-
-// Each item is shortened by itself, since the last may be the one that a point rests on.
-fn listed(items: [Text]) -> Text {
-  claim every item in items { result.contains(shown(item)) }
-
-  texts = items.map(item => shown(item))
-  proof pieces.join_has_each(texts, ", ")
-  texts.join(", ")
-}
 
 pub fn write(census: Questionnaire, file_name: Str, form: CheckedForm) -> Text {
   proved require form.fits(census)
@@ -52,7 +25,7 @@ pub spec fn has_every_point(text: [u8], census: Questionnaire, form: CheckedForm
 fn heading(census: Questionnaire, file_name: Str, form: CheckedForm) -> Text {
   proved require form.fits(census)
 
-  var text = "Form: {on_one_line(file_name)}\n"
+  var text = "Form: {one_line(file_name)}\n"
   for at, question in census.questions {
     if question.is_contact and form.steps[at].verdict != :skipped {
       text.add("{question.prompt}: {written(form.sent[at]) else "(blank)"}\n")
@@ -106,7 +79,7 @@ fn point(census: Questionnaire, form: CheckedForm, finding: Finding) -> Text {
   quotes = finding.causes.map(cause => quote(census, form, cause))
   proof pieces.join_has_each(quotes, "")
   reason = form.closed.get(finding.problem) else return "\n[ ] " + problem + quotes.join("")
-  "\n[x] " + problem + quotes.join("") + "    Accepted: \"{shown(reason)}\"\n"
+  "\n[x] " + problem + quotes.join("") + "    Accepted: \"{short_line(reason)}\"\n"
 }
 
 fn problem_text(census: Questionnaire, form: CheckedForm, finding: Finding) -> Text {
@@ -170,7 +143,7 @@ fn notes(form: CheckedForm) -> Text {
 
   if not form.unknown_fields.is_empty() {
     names = Set.of(form.unknown_fields).keys()
-    text.add("\nIgnored, since the rules have no such field: {listed(names)}\n")
+    text.add("\nIgnored, since the rules have no such field: {short_list(names)}\n")
   }
 
   text
@@ -179,10 +152,10 @@ fn notes(form: CheckedForm) -> Text {
 // Returns the farmer's own words, or none for a blank.
 fn written(sent: [Text]) -> Text? {
   claim (result is none) == sent.all(value => answers.trim(value).is_empty())
-  claim if result is some(words) { words == listed(answers.filled_in(sent)) }
+  claim if result is some(words) { words == short_list(answers.filled_in(sent)) }
 
   values = answers.filled_in(sent)
-  if values.is_empty() { none } else { listed(values) }
+  if values.is_empty() { none } else { short_list(values) }
 }
 
 table flaw_text(flaw: Flaw) -> Str {

@@ -77,11 +77,6 @@ test "what couldn't be checked is a note, and not a point to settle" {
     """
 }
 
-test "a farmer's text can't add lines to a sheet, or flood it" {
-  expect shown("a\r\n[ ] b\u{1b}[2J\r") == "a [ ] b\u{fffd}[2J\u{fffd}"
-  expect shown("é".repeat(500)) == "é".repeat(159) + "…"
-}
-
 test "an unclear answer says what's wrong with it, and what was expected" {
   (kind, value, flaw, wanted) = each(
     ("whole number", "1.5", "the answer isn't a whole number", "a whole number from 0 up"),
@@ -100,12 +95,6 @@ test "an unclear answer says what's wrong with it, and what was expected" {
         Asked of every farm.
 
     """
-}
-
-test "ordinary text is shown as it is, up to 160 columns" {
-  char = Char(u8(each(32..127)))
-  expect shown("{char}".repeat(160)) == "{char}".repeat(160)
-  expect shown("{char}".repeat(161)) == "{char}".repeat(159) + "…"
 }
 
 test "a long list doesn't hide the box that made a question required, or a misspelled field" {

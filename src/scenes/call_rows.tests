@@ -2,7 +2,7 @@
 import server/scenarios { CommandResult, run_command, write_file }
 import ../helpers { form_of }
 import ../main { run_with_calls, save_forms, stopped_by, with_tool }
-import ../sheet
+import ../printable
 import ./censuses { just_acres }
 
 test "nothing is checked if the log can't be read, or has a mistake" with scenarios {
@@ -233,7 +233,7 @@ test "a row changes the one file that it names, or else is listed" (entries: Ent
         "\nChanged by phone:\n      Q2 Acres?\n        Was: \"0\"\n        Now: \"{acres}\"\n"
       })
 
-      form = "Farm {name.name}: no call needed\nForm: {sheet.on_one_line(name.written)}\n"
+      form = "Farm {name.name}: no call needed\nForm: {printable.one_line(name.written)}\n"
       expect run.stdout.contains(form + (change else "")) == (entry == :whole)
     }
   })
