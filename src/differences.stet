@@ -124,20 +124,24 @@ fn point(census: Questionnaire, farm: [Replies], at: Size) -> Text {
   proved require at < census.questions.size
 
   // It's always open, and quotes the question and every answer that was compared.
-  claim result.starts_with("[ ] ") and result.contains(sheet.wording(census, at))
+  claim result.starts_with("[ ] ") and result.contains(sheet.question_line(census, at))
   claim every form in farm { result.contains(line(form, at)) }
 
   lines = farm.map(form => line(form, at))
-  "[ ] DIFFERENT: the farm's forms disagree.\n" + sheet.wording(census, at) + lines.join("") + "\n"
+  "[ ] DIFFERENT: the farm's forms disagree.\n"
+    + sheet.question_line(census, at)
+    + lines.join("")
+    + "\n"
 }
 
 // A form whose answer wasn't compared has no line.
 fn line(form: Replies, at: Size) -> Text {
   claim result.is_empty() == (form.to(at) is none)
   claim if form.to(at) is some(compared) {
-    result.contains(one_line(form.file_name)) and result.contains(sheet.quoted(compared.sent))
+    result.contains(one_line(form.file_name))
+      and result.contains(sheet.in_quotes_or_blank(compared.sent))
   }
 
   reply = form.to(at) else return ""
-  "        {one_line(form.file_name)}: {sheet.quoted(reply.sent)}\n"
+  "        {one_line(form.file_name)}: {sheet.in_quotes_or_blank(reply.sent)}\n"
 }

@@ -28,7 +28,7 @@ fn heading(census: Questionnaire, file_name: Str, form: CheckedForm) -> Text {
   var text = "Form: {one_line(file_name)}\n"
   for at, question in census.questions {
     if question.is_contact and form.steps[at].verdict != :skipped {
-      text.add("{question.prompt}: {written(form.sent[at]) else "(blank)"}\n")
+      text.add("{question.prompt}: {own_words(form.sent[at]) else "(blank)"}\n")
     }
   }
 
@@ -41,15 +41,15 @@ fn changes(census: Questionnaire, form: CheckedForm) -> Text {
   var text = ""
   for at, step in form.steps {
     if step.verdict != :skipped and form.replaced.get(at) is some(was) {
-      text.add(wording(census, at))
-      text.add("        Was: {quoted(was)}\n        Now: {quoted(form.sent[at])}\n")
+      text.add(question_line(census, at))
+      text.add(
+        "        Was: {in_quotes_or_blank(was)}\n        Now: {in_quotes_or_blank(form.sent[at])}\n"
+      )
     }
   }
 
   if text.is_empty() { "" } else { "\nChanged by phone:\n{text}" }
 }
-
-pub fn quoted(sent: [Text]) -> Text { written(sent).map(words => "\"{words}\"") else "(blank)" }
 
 fn points(census: Questionnaire, form: CheckedForm) -> Text {
   proved require form.fits(census)
@@ -66,62 +66,74 @@ fn point(census: Questionnaire, form: CheckedForm, finding: Finding) -> Text {
 
   // It quotes the question that it's about, and each answer that made that a problem.
   claim if findings.question_of(finding.problem) is some(at) {
-    result.contains(quote(census, form, at))
+    result.contains(question_and_answer(census, form, at))
   }
 
   claim if finding.problem is :conflict(at) { result.contains(census.conflicts[at].message) }
-  claim every cause in finding.causes { result.contains(quote(census, form, cause)) }
+  claim every cause in finding.causes { result.contains(question_and_answer(census, form, cause)) }
 
   // It's ticked exactly if it's closed.
   claim result.starts_with(if form.closed.has(finding.problem) { "\n[x] " } else { "\n[ ] " })
 
   problem = problem_text(census, form, finding)
-  quotes = finding.causes.map(cause => quote(census, form, cause))
+  quotes = finding.causes.map(cause => question_and_answer(census, form, cause))
   proof pieces.join_has_each(quotes, "")
   reason = form.closed.get(finding.problem) else return "\n[ ] " + problem + quotes.join("")
   "\n[x] " + problem + quotes.join("") + "    Accepted: \"{short_line(reason)}\"\n"
 }
 
+// Returns a point's headline, and all else that comes before its causes.
 fn problem_text(census: Questionnaire, form: CheckedForm, finding: Finding) -> Text {
   proved require form.fits(census), finding.fits(census)
   claim if findings.question_of(finding.problem) is some(at) {
-    result.contains(quote(census, form, at))
+    result.contains(question_and_answer(census, form, at))
   }
 
   claim if finding.problem is :conflict(at) { result.contains(census.conflicts[at].message) }
 
-  (headline, at, link) = match finding.problem {
-    :missing(at) => ("MISSING: a required question was left blank.", at, "Asked because of:")
-    :unclear(at, flaw) => ("UNCLEAR: {flaw_text(flaw)}.", at, "Asked because of:")
-    :contradiction(at) => ("CONFLICT: an earlier answer rules this one out.", at, "Ruled out by:")
-    :conflict(at) => return "CONFLICT: {census.conflicts[at].message}\n"
+  match finding.problem {
+    :missing(at) =>
+      "MISSING: a required question was left blank.\n" + ask_again(census, form, at, finding.causes)
+    :unclear(at, flaw) =>
+      "UNCLEAR: {flaw_text(flaw)}.\n" + ask_again(census, form, at, finding.causes)
+    :contradiction(at) => "CONFLICT: an earlier answer rules this one out.\n"
+      + question_and_answer(census, form, at)
+      + lead_in(finding.causes, "Ruled out by:")
+    :conflict(at) => "CONFLICT: {census.conflicts[at].message}\n"
   }
-
-  hint = if finding.problem is :contradiction(_) {
-    ""
-  } else {
-    "        Expected: {expected(census.questions[at].kind)}\n"
-  }
-
-  why = if finding.causes.is_empty() { "Asked of every farm." } else { link }
-  "{headline}\n{quote(census, form, at)}{hint}    {why}\n"
 }
 
-fn quote(census: Questionnaire, form: CheckedForm, at: Size) -> Text {
+// Quotes a question on the route, and says what sort of answer the clerk should ask for.
+fn ask_again(census: Questionnaire, form: CheckedForm, at: Size, causes: [Size]) -> Text {
+  proved require form.fits(census), at < census.questions.size
+  claim result.contains(question_and_answer(census, form, at))
+
+  question_and_answer(census, form, at)
+    + "        Expected: {expected(census.questions[at].kind)}\n"
+    + lead_in(causes, "Asked because of:")
+}
+
+// Returns the line that leads from a point's question to its causes.
+fn lead_in(causes: [Size], link: Str) -> Text {
+  "    {if causes.is_empty() { "Asked of every farm." } else { link }}\n"
+}
+
+fn question_and_answer(census: Questionnaire, form: CheckedForm, at: Size) -> Text {
   proved require form.fits(census), at < census.questions.size
 
   // It has this question's wording, and what was written for it.
   claim result.contains(census.questions[at].prompt)
-  claim if written(form.sent[at]) is some(words) { result.contains(words) }
+  claim if own_words(form.sent[at]) is some(words) { result.contains(words) }
 
-  asked = wording(census, at)
-  words = written(form.sent[at]) else return asked
+  asked = question_line(census, at)
+  words = own_words(form.sent[at]) else return asked
   answer = "        Answered: \"{words}\"\n"
   prove asked.contains(census.questions[at].prompt) and answer.contains(words)
   asked + answer
 }
 
-pub fn wording(census: Questionnaire, at: Size) -> Text {
+// Returns the line with a question's number, its section and its wording.
+pub fn question_line(census: Questionnaire, at: Size) -> Text {
   proved require at < census.questions.size
 
   question = census.questions[at]
@@ -150,12 +162,16 @@ fn notes(form: CheckedForm) -> Text {
 }
 
 // Returns the farmer's own words, or none for a blank.
-fn written(sent: [Text]) -> Text? {
+fn own_words(sent: [Text]) -> Text? {
   claim (result is none) == sent.all(value => answers.trim(value).is_empty())
   claim if result is some(words) { words == short_list(answers.filled_in(sent)) }
 
   values = answers.filled_in(sent)
   if values.is_empty() { none } else { short_list(values) }
+}
+
+pub fn in_quotes_or_blank(sent: [Text]) -> Text {
+  own_words(sent).map(words => "\"{words}\"") else "(blank)"
 }
 
 table flaw_text(flaw: Flaw) -> Str {
