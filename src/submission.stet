@@ -24,6 +24,7 @@ pub type Refusal =
   | malformed(Text)  // with Go's reason
 
 // Returns the parts of a saved form, which is a multipart body with or without its HTTP headers.
+// A form with several faults is refused for the first that's found, so the checks' order matters.
 pub fn open(saved: [u8], caps: Caps) -> List<Part> {
   // Whatever Go returns, a form that's accepted is within the caps.
   claim if succeeds {
@@ -38,7 +39,16 @@ pub fn open(saved: [u8], caps: Caps) -> List<Part> {
   if saved.size > caps.form_bytes { fail Refusal.too_large(caps.form_bytes) }
 
   body = find_body(skip_to_start(saved))
-  parts = split_within(body, caps)
+  if body.declared_size is some(size) and body.content.size < size { fail Refusal.cut_short }
+
+  framed_parts = check_framing(body)
+  parts = split_past_caps(body, caps)
+  if parts.size > caps.parts { fail Refusal.too_many_parts(caps.parts) }
+  if parts.any(part => part.content.size > caps.part_bytes) {
+    fail Refusal.part_too_large(caps.part_bytes)
+  }
+
+  if parts.size != framed_parts { fail Refusal.broken_boundaries }
   if parts.any(part => part.name.is_empty()) { fail Refusal.unnamed_part }
   if not parts.all(part => is_plain(part.encoding)) { fail Refusal.unknown_encoding }
 
@@ -56,8 +66,10 @@ fn skip_to_start(saved: [u8]) -> [u8] {
   }
 }
 
-type Body { headers: [u8], content: [u8], boundary: List<u8> }
+// `declared_size` is the Content-Length, if the HTTP headers give one.
+type Body { headers: [u8], content: [u8], boundary: List<u8>, declared_size: Int? = none }
 
+// Fails if the file neither begins with a boundary nor has HTTP headers that name one.
 fn find_body(saved: [u8]) -> Body {
   if saved.strip_prefix("--") is some(rest) {
     return Body { headers: "", content: saved, boundary: rest.cut('\n').0.trim_end() }
@@ -67,11 +79,8 @@ fn find_body(saved: [u8]) -> Body {
   unfolded = unfold(headers)
   content_type = header(unfolded, "Content-Type") else fail Refusal.not_a_form
   boundary = Splitter.boundary(content_type) catch e { fail Refusal.malformed(e.message) }
-  if header(unfolded, "Content-Length")?.to_int() is some(length) and content.size < length {
-    fail Refusal.cut_short
-  }
-
-  Body { headers, content, boundary }
+  declared_size = header(unfolded, "Content-Length")?.to_int()
+  Body { headers, content, boundary, declared_size }
 }
 
 // Returns what comes before the first empty line, and what comes after it. A line of spaces will do
@@ -104,37 +113,29 @@ fn is_header(line: [u8], name: Str) -> Bool {
 
 // Go is asked for one part and one byte more than the caps allow, so that going over them shows.
 // A cap may be the largest Int, but neither number can be over the size of the body.
-fn split_within(body: Body, caps: Caps) -> List<Part> {
-  expected_count = count_parts(body)
+fn split_past_caps(body: Body, caps: Caps) -> List<Part> {
   part_count = min(caps.parts, body.content.size) + 1
   part_bytes = min(caps.part_bytes, body.content.size) + 1
-  parts = Splitter.split(body.content, body.boundary, part_count, part_bytes) catch e {
+  Splitter.split(body.content, body.boundary, part_count, part_bytes) catch e {
     fail Refusal.malformed(e.message)
   }
-
-  if parts.size > caps.parts { fail Refusal.too_many_parts(caps.parts) }
-  if parts.any(part => part.content.size > caps.part_bytes) {
-    fail Refusal.part_too_large(caps.part_bytes)
-  }
-
-  if parts.size != expected_count { fail Refusal.broken_boundaries }
-
-  parts
 }
 
-// Counts the parts by their lines, since Go can lose some without an error, and their answers would
-// then look blank. It ignores what's before the first boundary and after the last, takes a form
-// that ends among a part's headers for a whole one, and joins two parts if their boundary is
-// garbled. It also accepts a header that has been overwritten as far as a later part's.
-fn count_parts(body: Body) -> Int {
+// Refuses a body whose boundaries or parts' headers are damaged, and returns how many parts it has.
+// Go can lose a part without an error, and its answer would then look blank.
+fn check_framing(body: Body) -> Int {
   opening = concat(["--", body.boundary])
   closing = concat([opening, "--"])
   content = body.content.trim()
+
+  // Go ignores what's before the first boundary.
   if content.cut('\n').0.trim_end() != opening { fail Refusal.broken_boundaries }
 
   var openings = 0, dispositions = 0, is_in_headers = false, is_closed = false
   for line in content.split('\n') {
+    // It also ignores what's after the last.
     if is_closed { fail Refusal.broken_boundaries }
+
     is_closed = line.trim_end() == closing
     if line.trim_end() == opening {
       openings += 1
@@ -142,11 +143,16 @@ fn count_parts(body: Body) -> Int {
     }
 
     if line.trim().is_empty() { is_in_headers = false }
-    if is_in_headers and line.utf8() is none { fail Refusal.garbled_header }
     if is_header(line, "Content-Disposition") { dispositions += 1 }
+
+    // It accepts a header that has been overwritten as far as a later part's.
+    if is_in_headers and line.utf8() is none { fail Refusal.garbled_header }
   }
 
+  // It takes a form that ends among a part's headers for a whole one.
   if not is_closed { fail Refusal.cut_short }
+
+  // It joins two parts if the boundary between them is garbled.
   if dispositions != openings { fail Refusal.broken_boundaries }
 
   openings
