@@ -43,23 +43,13 @@ pub fn check(census: Questionnaire, saved: [u8], caps: Caps) -> CheckedForm {
     result.is_judged_by(census) and result.is_as_if_written(census)
   }
 
+  claim if succeeds { result.has_just_the_required_blanks(census) }
   claim if succeeds { result.replaced.is_empty() and result.closed.is_empty() }
 
   // A form that opens is only refused if it can't be read as answers to this census.
   claim if fails {
     submission.open failed _
       or any submission.open(_, _) returned parts { not are_answers_to(census, parts) }
-  }
-
-  // In the farmer's terms, a blank gets a call exactly if its question is required and was to be
-  // asked.
-  claim if succeeds {
-    every at, question in census.questions {
-      (any finding in result.findings { finding.problem == :missing(at) })
-        == (question.is_required
-          and route.is_asked(question, result.steps[..at])
-          and every value in result.sent[at] { answers.trim(value).is_empty() })
-    }
   }
 
   (sent, unknown_fields) = sort_parts(census, submission.open(saved, caps))
@@ -71,15 +61,7 @@ pub fn judge(census: Questionnaire, take sent: List<List<Text>>) -> CheckedForm 
   proved require census.is_well_formed(), sent.size == census.questions.size
   claim result.sent == sent
   claim result.fits(census) and result.is_judged_by(census)
-
-  // In the farmer's terms, a blank gets a call exactly if its question is required and was to be
-  // asked.
-  claim every at, question in census.questions {
-    (any finding in result.findings { finding.problem == :missing(at) })
-      == (question.is_required
-        and route.is_asked(question, result.steps[..at])
-        and every value in result.sent[at] { answers.trim(value).is_empty() })
-  }
+  claim result.has_just_the_required_blanks(census)
 
   given = List.filled_by(sent.size, at => answers.interpret(census.questions[at].kind, sent[at]))
   steps = route.walk(census.questions, given)
@@ -94,7 +76,8 @@ pub fn judge(census: Questionnaire, take sent: List<List<Text>>) -> CheckedForm 
   CheckedForm { sent, steps, findings: found }
 }
 
-// Returns the values for each question, and the names of the other fields.
+// Returns the values for each question, and the names of the other fields. Refuses a form whose
+// fields aren't text, or aren't this census's.
 fn sort_parts(census: Questionnaire, parts: [Part]) -> (List<List<Text>>, List<Text>) {
   proved require census.is_well_formed()
   claim succeeds == are_answers_to(census, parts)
@@ -107,9 +90,11 @@ fn sort_parts(census: Questionnaire, parts: [Part]) -> (List<List<Text>>, List<T
 
     name = part.name.utf8_lossy()
     if census.find(name) is some(at) {
-      sent[at].push(text_of(part))
+      sent[at].push(text_of(part) else fail Refusal.not_text(name))
     } else {
-      if part.file_name.is_empty() { _ = text_of(part) }
+      // Nobody reads this field, but damage in it may have taken answers with it.
+      is_attachment = not part.file_name.is_empty()
+      if not is_attachment and text_of(part) is none { fail Refusal.not_text(name) }
       unknown_fields.push(name)
     }
   }
@@ -120,10 +105,10 @@ fn sort_parts(census: Questionnaire, parts: [Part]) -> (List<List<Text>>, List<T
   (sent, unknown_fields)
 }
 
-// Nobody types a zero byte. A wiped stretch of them may have swallowed the next parts.
-fn text_of(part: Part) -> Str {
-  if part.content.utf8() is some(text) and not part.content.has(0) { return text }
-  fail Refusal.not_text(part.name.utf8_lossy())
+// Returns none if the part isn't UTF-8, or has a zero byte. Nobody types one of those, and a wiped
+// stretch of them may have swallowed the next parts.
+fn text_of(part: Part) -> Str? {
+  if part.content.has(0) { none } else { part.content.utf8() }
 }
 
 // Each question has the contents of just the parts that bear its name, in order.
@@ -171,6 +156,17 @@ pub spec fn CheckedForm.is_judged_by(self, census: Questionnaire) -> Bool {
     and findings.are_the_problems(census, @sent, @steps, @findings)
     and (any known: List<Causes> { findings.cite_their_causes(census, @steps, known, @findings) })
     and every finding in @findings { findings.is_explained(census, @steps, finding) }
+}
+
+// In the farmer's terms, a blank gets a call exactly if its question is required and was to be
+// asked.
+spec fn CheckedForm.has_just_the_required_blanks(self, census: Questionnaire) -> Bool {
+  @fits(census) and every at, question in census.questions {
+    (any finding in @findings { finding.problem == :missing(at) })
+      == (question.is_required
+        and route.is_asked(question, @steps[..at])
+        and every value in @sent[at] { answers.trim(value).is_empty() })
+  }
 }
 
 // It has the route and the findings that any form with these values gets.
