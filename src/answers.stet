@@ -13,14 +13,7 @@ pub data Bounds { is_whole: Bool = false, low: Amount = 0, high: Amount? = none 
 
 pub type Answer = blank | unclear(Flaw) | words(Text) | amount(Amount) | choices(List<Text>)
 
-pub type Flaw =
-  | not_a_number
-  | not_whole
-  | too_low
-  | too_high
-  | not_an_option
-  | several_answers
-  | names_no_farm  // only found by findings.stet, which knows what the question is for
+pub type Flaw = not_a_number | not_whole | too_low | too_high | not_an_option | several_answers
 
 // Values that differ only in how they're written, such as 5 and 5.0, have the same meaning.
 // `options` are sorted, and have no repeats.

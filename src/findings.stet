@@ -8,6 +8,7 @@ import ./route { Step }
 pub type Problem =
   | missing(Size)
   | unclear(Size, Flaw)
+  | names_no_farm(Size)  // a required farm id whose clear answer says nothing
   | contradiction(Size)  // an answer to a question that an earlier answer ruled out
   | conflict(Size)
 
@@ -16,7 +17,7 @@ pub data Finding { problem: Problem, causes: Causes }
 // Returns the positions of the questions that its point quotes.
 pub fn Finding.questions(self) -> List<Size> {
   match @problem {
-    :missing(at) | :unclear(at, _) | :contradiction(at) => [at] + @causes
+    :missing(at) | :unclear(at, _) | :names_no_farm(at) | :contradiction(at) => [at] + @causes
     :conflict(_) => @causes
   }
 }
@@ -24,7 +25,8 @@ pub fn Finding.questions(self) -> List<Size> {
 // The questions and the conflict rule that it names are in the census.
 pub spec fn Finding.fits(self, census: Questionnaire) -> Bool {
   (every cause in @causes { cause < census.questions.size }) and match @problem {
-    :missing(at) | :unclear(at, _) | :contradiction(at) => at < census.questions.size
+    :missing(at) | :unclear(at, _) | :names_no_farm(at) | :contradiction(at) =>
+      at < census.questions.size
     :conflict(at) => at < census.conflicts.size
   }
 }
@@ -136,7 +138,7 @@ fn problem_with(at: Size, question: Question, values: [Text], step: Step) -> Pro
     (:applies, :unclear(flaw)) => :unclear(at, flaw)
     (:applies, :words(_) | :amount(_) | :choices(_))
       if question.is_farm_id and question.is_required and not says_something(question, values) =>
-        :unclear(at, :names_no_farm)
+        :names_no_farm(at)
     (:ruled_out, _) if says_something(question, values) => :contradiction(at)
     else => none
   }
@@ -174,13 +176,13 @@ pub spec fn is_problem(
       and steps[at].verdict == :applies
       and steps[at].answer == :blank
       and census.questions[at].is_required
-    :unclear(at, flaw) => at < steps.size
+    :unclear(at, flaw) =>
+      at < steps.size and steps[at].verdict == :applies and steps[at].answer == :unclear(flaw)
+    :names_no_farm(at) => at < steps.size
+      and at < sent.size
+      and at < census.questions.size
       and steps[at].verdict == :applies
-      and (steps[at].answer == :unclear(flaw)
-        or (flaw == :names_no_farm
-          and at < sent.size
-          and at < census.questions.size
-          and is_an_empty_id(census.questions[at], sent[at], steps[at])))
+      and is_an_empty_id(census.questions[at], sent[at], steps[at])
     :contradiction(at) => at < steps.size
       and at < sent.size
       and at < census.questions.size
@@ -217,7 +219,7 @@ spec fn cites_its_causes(
   finding: Finding,
 ) -> Bool {
   match finding.problem {
-    :missing(at) | :unclear(at, _) | :contradiction(at) =>
+    :missing(at) | :unclear(at, _) | :names_no_farm(at) | :contradiction(at) =>
       at < known.size and finding.causes == known[at]
     :conflict(at) => at < census.conflicts.size and every cause: Size {
       finding.causes.has(cause)
@@ -240,7 +242,8 @@ pub spec fn is_explained(census: Questionnaire, steps: [Step], finding: Finding)
 
 spec fn arises_on(census: Questionnaire, steps: [Step], problem: Problem) -> Bool {
   match problem {
-    :missing(at) | :unclear(at, _) => at < steps.size and steps[at].verdict == :applies
+    :missing(at) | :unclear(at, _) | :names_no_farm(at) =>
+      at < steps.size and steps[at].verdict == :applies
     :contradiction(at) => route.was_ruled_out(steps, at)
     :conflict(at) =>
       at < census.conflicts.size and route.is_conflict(census.conflicts[at].condition, steps)
@@ -267,7 +270,7 @@ proof fn exact_causes_explain(
     }
   } by {
     match finding.problem {
-      :missing(at) | :unclear(at, _) | :contradiction(at) =>
+      :missing(at) | :unclear(at, _) | :names_no_farm(at) | :contradiction(at) =>
         causes.causes_settle_a_question(census.questions, steps, known, other, at)
       :conflict(at) => causes.causes_settle_a_conflict(
         census.questions,
@@ -283,7 +286,7 @@ proof fn exact_causes_explain(
 
 pub spec fn question_of(problem: Problem) -> Int? {
   match problem {
-    :missing(at) | :unclear(at, _) | :contradiction(at) => at
+    :missing(at) | :unclear(at, _) | :names_no_farm(at) | :contradiction(at) => at
     :conflict(_) => none
   }
 }

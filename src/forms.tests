@@ -221,5 +221,5 @@ test "a required id of any kind whose clear answer says nothing doesn't name a f
     ("any of north, none", "none"),
   )
   expect findings_on(census_with("{kind} farm id", ""), "", [value])
-    == [Finding { problem: :unclear(1, :names_no_farm), causes: [] }]
+    == [Finding { problem: :names_no_farm(1), causes: [] }]
 }

@@ -87,7 +87,8 @@ fn points_about(census: Questionnaire, form: CheckedForm, subject: Subject) -> L
   }
 
   form.findings.filter(finding => match finding.problem {
-    :missing(at) | :unclear(at, _) | :contradiction(at) => subject == :question(at)
+    :missing(at) | :unclear(at, _) | :names_no_farm(at) | :contradiction(at) =>
+      subject == :question(at)
     :conflict(at) => subject == :conflict(answers.trim(census.conflicts[at].message))
   })
 }

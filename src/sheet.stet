@@ -96,6 +96,8 @@ fn problem_text(census: Questionnaire, form: CheckedForm, finding: Finding) -> T
       "MISSING: a required question was left blank.\n" + ask_again(census, form, at, finding.causes)
     :unclear(at, flaw) =>
       "UNCLEAR: {flaw_text(flaw)}.\n" + ask_again(census, form, at, finding.causes)
+    :names_no_farm(at) =>
+      "UNCLEAR: the answer doesn't name a farm.\n" + ask_again(census, form, at, finding.causes)
     :contradiction(at) => "CONFLICT: an earlier answer rules this one out.\n"
       + question_and_answer(census, form, at)
       + lead_in(finding.causes, "Ruled out by:")
@@ -181,7 +183,6 @@ table flaw_text(flaw: Flaw) -> Str {
   :too_high        => "the number is too high"
   :not_an_option   => "the answer isn't one of the options"
   :several_answers => "the form has more than one answer"
-  :names_no_farm   => "the answer doesn't name a farm"
 }
 
 fn expected(kind: Kind) -> Text {
