@@ -15,9 +15,11 @@ pub type Answer = blank | unclear(Flaw) | words(Text) | amount(Amount) | choices
 
 pub type Flaw = not_a_number | not_whole | too_low | too_high | not_an_option | several_answers
 
-// Values that differ only in how they're written, such as 5 and 5.0, have the same meaning.
-// `options` are sorted, and have no repeats.
-pub type Meaning = amount(Amount) | words(Text) | options(List<Text>)
+// Two clear answers are the same exactly when they have the same meaning, however they're written.
+pub type Meaning =
+  | amount(Amount)
+  | text(Text)           // as a key, which is the same in any case
+  | options(List<Text>)  // sorted, with no repeats
 
 // What people write to say that they have none of something.
 const words_for_nothing: List<Text> = [
@@ -81,11 +83,11 @@ pub fn filled_in(sent: [Text]) -> List<Text> {
   values.keys()
 }
 
-// The meaning of a whole answer, or none if it isn't clear.
+// Returns none if the answer isn't clear.
 pub fn Answer.meaning(self) -> Meaning? {
   match self {
     :blank | :unclear(_) => none
-    :words(words) => meaning(:text, words)
+    :words(words) => Meaning.text(unicode.name_key(words))
     :amount(amount) => Meaning.amount(amount)
     :choices(choices) => Meaning.options(each_once_in_order(choices))
   }
@@ -98,15 +100,6 @@ fn each_once_in_order(choices: [Text]) -> List<Text> {
   var options = choices.sorted()
   options.dedup()
   options
-}
-
-// The meaning of one value by itself.
-fn meaning(kind: Kind, value: Str) -> Meaning {
-  match kind {
-    :text => :words(unicode.name_key(value))
-    :number(_) => if parse_amount(value) is some(amount) { :amount(amount) } else { :words(value) }
-    :one_of(_) | :any_of(_) => :words(value.lower_ascii())
-  }
 }
 
 // Reads all the values that a form has for one question. Ticked boxes each send their own.
@@ -156,10 +149,7 @@ pub fn interpret(kind: Kind, sent: [Text]) -> Answer {
 
   prove every value in values { was_chosen(sent, value.lower_ascii()) }
 
-  meanings = values.map(value => meaning(kind, value))
-  if kind is not :any_of(_) and meanings.any(other => other != meanings[0]) {
-    return :unclear(:several_answers)
-  }
+  if are_several_answers(kind, values) { return :unclear(:several_answers) }
 
   prove if kind == :text { is_all_that_was_written(sent, values[0]) }
 
@@ -170,6 +160,22 @@ pub fn interpret(kind: Kind, sent: [Text]) -> Answer {
     :any_of(options) => interpret_choices(values, options)
   }
 }
+
+// Whether a question that takes one answer was sent more. The values have no repeats, so they're
+// only one answer if they're spellings of it, as 5 and 5.0 are.
+fn are_several_answers(kind: Kind, values: [Text]) -> Bool {
+  values.size > 1 and match kind {
+    :text => not are_all_equal(values.map(value => unicode.name_key(value)))
+    :number(_) => {
+      amounts = values.map(value => parse_amount(value))
+      amounts.has(none) or not are_all_equal(amounts)
+    }
+    :one_of(_) => not are_all_equal(values.map(value => value.lower_ascii()))
+    :any_of(_) => false
+  }
+}
+
+fn are_all_equal<T: Equal>(items: [T]) -> Bool { items.all(item => item == items[0]) }
 
 fn interpret_choices(values: [Text], options: [Text]) -> Answer {
   choices = values.map(value => value.lower_ascii())

@@ -82,6 +82,8 @@ test "choices have to be among the options, in any case" {
 test "a repeated answer counts once, and different ones are unclear" {
   expect interpret(acres, ["5", "", " 5"]) == :amount(5)
   expect interpret(acres, ["5", "6"]) == :unclear(:several_answers)
+  expect interpret(acres, ["lots", each("5", "many", "Lots")]) == :unclear(:several_answers)
+  expect interpret(acres, ["lots", " lots"]) == :unclear(:not_a_number)
   expect interpret(yes_or_no, ["yes", "no"]) == :unclear(:several_answers)
 }
 
