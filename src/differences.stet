@@ -1,5 +1,5 @@
 // Finds the questions on which one farm's forms disagree, and writes the farm's points for them.
-import ./answers { Answer }
+import ./answers { Answer, Meaning }
 import ./forms { CheckedForm }
 import ./pieces
 import ./printable { one_line }
@@ -10,7 +10,10 @@ import ./sheet
 // What's kept of a form, to compare with its farm's others. It has an item for each question,
 // which is none if that answer isn't compared.
 pub data Replies { file_name: Text, by_question: List<Reply?> = [] }
-pub data Reply { answer: Answer, sent: List<Text> }
+
+// The code compares meanings. The answer itself is only there for the claims.
+pub type Reply { meaning: Meaning, sent: List<Text>, answer: ProofOnly<Answer> }
+  claim @answer is :amount(_) | :choices(_) and @answer.meaning() == @meaning
 
 fn Replies.to(self, question: Size) -> read Reply? {
   if @by_question.get(question) is some(some(reply)) { reply } else { none }
@@ -27,12 +30,13 @@ pub fn replies_on(file_name: Str, form: CheckedForm) -> Replies {
       }
   }
 
-  by_question = List.filled_by(form.steps.size, at => {
-    step = form.steps[at]
-    if is_compared(step) { some(Reply { answer: step.answer, sent: form.sent[at] }) } else { none }
-  })
-
+  by_question = List.filled_by(form.steps.size, at => reply_at(form.steps[at], form.sent[at]))
   Replies { file_name, by_question }
+}
+
+fn reply_at(step: Step, sent: [Text]) -> Reply? {
+  if not is_compared(step) { return none }
+  Reply { meaning: try step.answer.meaning(), sent, answer: proof_only(step.answer) }
 }
 
 // An answer that's off its form's route is left out, or a farmer could be called about a question
@@ -99,14 +103,15 @@ fn disagree(farm: [Replies], at: Size) -> Bool {
   claim result == two_differ(farm, at)
 
   replies = farm.filter_map(form => form.to(at))
-  replies.any(reply => not are_same(reply.answer, replies[0].answer))
-}
+  prove every first in replies {
+    every second in replies {
+      (first.meaning == second.meaning) == mean_the_same(first.answer, second.answer)
+    }
+  } by {
+    answers.same_options_mean_the_same(first.answer, second.answer)
+  }
 
-fn are_same(first: Answer, second: Answer) -> Bool {
-  claim result == mean_the_same(first, second)
-
-  first == second
-    or (first is :choices(these) and second is :choices(those) and Set.of(these) == Set.of(those))
+  replies.any(reply => reply.meaning != replies[0].meaning)
 }
 
 pub fn points(census: Questionnaire, farm: [Replies]) -> Text {
