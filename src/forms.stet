@@ -1,5 +1,5 @@
 // Checks one saved form against the questionnaire.
-import ./answers { Meaning }
+import ./answers
 import ./causes { Causes }
 import ./findings { Finding, Problem }
 import ./questionnaire { Question, Questionnaire }
@@ -183,24 +183,4 @@ pub spec fn CheckedForm.fits(self, census: Questionnaire) -> Bool {
   @sent.size == census.questions.size
     and @steps.size == census.questions.size
     and every finding in @findings { finding.fits(census) }
-}
-
-// Forms are from the same farm if their ids are on their routes, and have the same meaning. One
-// that's off the route may be any stranger's "skip", and is only fit to be shown.
-pub data FarmId { written: Text, meaning: Meaning, is_on_route: Bool }
-
-// Returns none if the form doesn't give one.
-pub fn CheckedForm.farm_id(self, census: Questionnaire) -> FarmId? {
-  proved require @fits(census)
-
-  at = try census.questions.find_where(question => question.is_farm_id)
-  if @steps[at].verdict == :skipped { return none }
-
-  meaning = try @steps[at].answer.meaning()
-  kind = census.questions[at].kind
-  values = answers.filled_in(@sent[at])
-  if not values.any(value => answers.says_something(kind, value)) { return none }
-
-  written = if kind is :any_of(_) { values.join(", ") } else { values[0] }
-  FarmId { written, meaning, is_on_route: @steps[at].verdict == :applies }
 }

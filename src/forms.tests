@@ -46,14 +46,8 @@ test "a field has to be UTF-8 text, unless it's an attachment that answers no qu
   }
 }
 
-test "only a real answer identifies a farm" {
-  expect checked(small_census(), "id=F1").farm_id(small_census())?.written == "F1"
-  expect checked(small_census(), each("id=", "id=n/a", "id=F1|id=F2")).farm_id(small_census())
-    is none
-}
-
 // Some of these have options that mean "none", and a range that 0 is below.
-const kinds: List<Text> = [
+pub const kinds: List<Text> = [
   "text",
   "yes/no",
   "one of well, river",
@@ -62,7 +56,7 @@ const kinds: List<Text> = [
   "whole number from 1 to 5000",
 ]
 
-const nothings: List<Text> = [
+pub const nothings: List<Text> = [
   "",
   " \u{a0}",
   "no",
@@ -88,10 +82,10 @@ const somethings: List<Text> = [
   "?", ".",
 ]
 
-const values_of_all_sorts: List<Text> = nothings + zeros + somethings
+pub const values_of_all_sorts: List<Text> = nothings + zeros + somethings
 
 // `wet` decides what becomes of the question `it`.
-fn census_with(kind: Str, gate: Str) -> Questionnaire {
+pub fn census_with(kind: Str, gate: Str) -> Questionnaire {
   notation.parse(`census "" question wet "" yes/no optional question it "" ` + "{kind} {gate}")
 }
 
@@ -126,18 +120,6 @@ test "nothing gets a call if its question was skipped, or its route is unknown" 
     expect findings_on(census, wet, [value]) == []
     expect findings_on(census, wet, [value, "7"]) == []
   }
-}
-
-test "a farm id that's unclear or zero names no farm" {
-  census = notation.parse(`census "" question id "" whole number to 500 farm id`)
-  expect checked(census, "id=12").farm_id(census)?.written == "12"
-  id = each("00", "F1", "1.5", "900")
-  expect checked(census, "id={id}").farm_id(census) is none
-}
-
-test "no way of saying nothing names a farm" {
-  form = checked(small_census(), "id={each(nothings)}")
-  expect form.farm_id(small_census()) is none
 }
 
 test "a form is refused whichever stretch of it a failing disk wipes" {
@@ -180,16 +162,6 @@ test "a wipe with zero bytes is refused wherever it begins, unless an attachment
     for end in start..whole.size {
       saved[end] = 0
       expect check(census, saved, roomy) fails _
-    }
-  }
-}
-
-test "a required id that was asked either names a farm or gets a call, and never both" {
-  census = census_with("{each(kinds)} farm id", each("", "ask if wet is yes", "only if wet is yes"))
-  for first in values_of_all_sorts {
-    for second in ["", first, first.upper_ascii(), "-", "F1"] {
-      form = checked(census, "wet=yes|it={first}|it={second}")
-      expect form.findings.size == if form.farm_id(census) is none { 1 } else { 0 }
     }
   }
 }

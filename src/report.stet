@@ -1,12 +1,11 @@
 // Gathers the sheets by farm, under a cover that accounts for every file.
-import ./answers { Meaning }
 import ./calls { Call }
 import ./differences { Replies }
+import ./farm_ids { FarmKey, Identity }
 import ./forms { CheckedForm }
 import ./pieces
 import ./printable { one_line, short_line }
 import ./questionnaire { Questionnaire }
-import ./route
 import ./sheet
 import ./submission { Refusal }
 
@@ -45,9 +44,6 @@ pub table WhyUnused | words: Str {
   no_such_point     | "has no such point"
 }
 
-// A form with no farm id on its route is a farm by itself.
-pub type FarmKey = id(Meaning) | file(Text)
-
 type Farm {
   heading: Text,
   forms: List<Text> = [],
@@ -75,14 +71,14 @@ pub fn Report.add_checked(edit self, census: Questionnaire, file_name: Str, form
     == old @files + [
       File {
         name: file_name,
-        farm: farm_of(census, file_name, form).0,
+        farm: farm_ids.identify(census, file_name, form).key,
         text: sheet.write(census, file_name, form),
         points: form.open_points(),
         replies: differences.replies_on(file_name, form),
       },
     ]
 
-  (key, heading) = farm_of(census, file_name, form)
+  Identity { key, heading } = farm_ids.identify(census, file_name, form)
   text = sheet.write(census, file_name, form)
   points = form.open_points()
   replies = differences.replies_on(file_name, form)
@@ -92,62 +88,6 @@ pub fn Report.add_checked(edit self, census: Questionnaire, file_name: Str, form
   farm.forms.push(text)
   farm.form_points = Size.of(farm.form_points + points) else panic("every point takes up memory")
   farm.replies.push(replies)
-}
-
-// Returns the key and the heading of the farm that a form belongs to.
-fn farm_of(census: Questionnaire, file_name: Str, form: CheckedForm) -> (FarmKey, Text) {
-  proved require form.fits(census)
-
-  id = form.farm_id(census) else return (FarmKey.file(file_name), "Farm with no id")
-  key = if id.is_on_route { FarmKey.id(id.meaning) } else { FarmKey.file(file_name) }
-  (key, "Farm {short_line(id.written)}")
-}
-
-// Whatever is written in an id off the route, that form shares a sheet with no other file's. So it
-// can't change another form's sheet, or be compared with it.
-pub proof fn only_an_id_on_the_route_joins_forms(
-  census: Questionnaire,
-  name: Str,
-  form: CheckedForm,
-  other_name: Str,
-  other: CheckedForm,
-) {
-  require form.fits(census), form.is_judged_by(census), other.fits(census), name != other_name
-  claim if farm_of(census, name, form).0 == farm_of(census, other_name, other).0 {
-    any at, question in census.questions {
-      question.is_farm_id and route.is_asked(question, form.steps[..at])
-    }
-  }
-}
-
-// Two ids on the route name one farm exactly when they'd agree as answers, however they're written.
-// Text is left out, since it's never compared as an answer.
-pub proof fn ids_that_agree_name_one_farm(
-  census: Questionnaire,
-  at: Size,
-  name: Str,
-  form: CheckedForm,
-  other_name: Str,
-  other: CheckedForm,
-) {
-  require census.questions.find_where(question => question.is_farm_id) == at
-  require census.questions[at].kind != :text
-  require gives_an_id(census, at, form), gives_an_id(census, at, other)
-  claim (farm_of(census, name, form).0 == farm_of(census, other_name, other).0)
-    == differences.mean_the_same(form.steps[at].answer, other.steps[at].answer)
-
-  answers.same_options_mean_the_same(form.steps[at].answer, other.steps[at].answer)
-}
-
-// The question was to be asked, and has a clear answer that says something.
-spec fn gives_an_id(census: Questionnaire, at: Size, form: CheckedForm) -> Bool {
-  at < census.questions.size
-    and form.fits(census)
-    and form.is_judged_by(census)
-    and route.is_relied_on(form.steps, at)
-    and any value in answers.filled_in(form.sent[at]) {
-      answers.says_something(census.questions[at].kind, value)
-    }
 }
 
 pub fn Report.add_set_aside(edit self, file_name: Str, refusal: Refusal) {
