@@ -1,10 +1,10 @@
 // Gathers the sheets by farm, under a cover that accounts for every file.
 import ./calls { Call }
+import ./cover { Totals, UnusedCall, WhyUnused }
 import ./differences { Replies }
 import ./farm_ids { FarmKey, Identity }
 import ./forms { CheckedForm }
 import ./pieces
-import ./printable { one_line, short_line }
 import ./questionnaire { Questionnaire }
 import ./sheet
 import ./submission { Refusal }
@@ -34,15 +34,6 @@ pub type Report {
 
 // `farm` is none if the file was set aside. `text` is its sheet, or else its line on the cover.
 pub spec data File { name: Text, farm: FarmKey?, text: Text, points: Size, replies: Replies }
-
-pub data UnusedCall { row: Size, file_name: Text, why: WhyUnused }
-
-pub table WhyUnused | words: Str {
-  set_aside         | "was set aside"
-  not_in_folder     | "isn't in the folder"
-  several_files     | "could mean more than one file"
-  no_such_point     | "has no such point"
-}
 
 type Farm {
   heading: Text,
@@ -96,23 +87,17 @@ pub fn Report.add_set_aside(edit self, file_name: Str, refusal: Refusal) {
       File {
         name: file_name,
         farm: none,
-        text: set_aside_line(file_name, refusal),
+        text: cover.set_aside_line(file_name, refusal),
         points: 0,
         replies: Replies { file_name },
       },
     ]
 
-  text = set_aside_line(file_name, refusal)
+  text = cover.set_aside_line(file_name, refusal)
   @files = proof_only(
     @files + [File { name: file_name, farm: none, text, points: 0, replies: Replies { file_name } }]
   )
   @set_aside.push(text)
-}
-
-fn set_aside_line(file_name: Str, refusal: Refusal) -> Text {
-  claim result.starts_with("  {one_line(file_name)}: ")
-
-  "  {one_line(file_name)}: {short_line(reason(refusal))}\n"
 }
 
 pub fn Report.add_unused(edit self, rows: [Call], why: WhyUnused) {
@@ -196,44 +181,21 @@ fn Report.cover(self, census: Questionnaire) -> Text {
     if file.farm is none { result.contains(file.text) }
   }
 
-  var top = @totals(census).text(census.title)
-  if not @set_aside.is_empty() { top.add("\nSET ASIDE, AND NOT CHECKED\n") }
-  proof pieces.join_has_each(@set_aside, "")
-  top + @set_aside.join("") + unused_text(@unused)
+  cover.write(census.title, @totals(census), @set_aside, @unused)
 }
-
-fn unused_text(unused: [UnusedCall]) -> Text {
-  if unused.is_empty() { return "" }
-
-  lines = unused.sorted_by(call => call.row).map(call => unused_line(call))
-  "\nCALLS NOT USED\n" + lines.join("")
-}
-
-fn unused_line(call: UnusedCall) -> Text {
-  "  row {call.row}: {one_line(call.file_name)} {call.why.words}\n"
-}
-
-type Totals { checked: Size, set_aside: Size, farms: Size, calls: Size }
 
 fn Report.totals(self, census: Questionnaire) -> Totals {
   claim result.checked == @files.count(file => file.farm is not none)
   claim result.set_aside == @files.count(file => file.farm is none)
   claim result.farms == @farms.size
-  claim result.calls == @farms.keys().count(key => has_a_point(census, @files, key))
+  claim result.farms_to_call == @farms.keys().count(key => has_a_point(census, @files, key))
 
   Totals {
     checked: @checked,
     set_aside: @set_aside_count(),
     farms: @farms.size,
-    calls: @farms_where(census, needs_call: true).size,
+    farms_to_call: @farms_where(census, needs_call: true).size,
   }
-}
-
-fn Totals.text(self, title: Str) -> Text {
-  files = @checked + @set_aside
-  "{title}\n{files.with_noun("file")}: {@checked.with_commas()} checked, "
-    + "{@set_aside.with_commas()} set aside.\n"
-    + "{@farms.with_noun("farm")}: {@calls.with_commas()} to call.\n"
 }
 
 fn Farm.points(self, census: Questionnaire) -> Int {
@@ -272,24 +234,4 @@ fn Farm.banner(self, census: Questionnaire) -> Text {
   points = @points(census)
   status = if points > 0 { "{points.with_noun("point")} to settle" } else { "no call needed" }
   "\n{"=".repeat(72)}\n{@heading}: {status}\n"
-}
-
-fn reason(refusal: Refusal) -> Text {
-  match refusal {
-    :too_large(cap) => "oversized: it has more than {cap.with_noun("byte")}"
-    :too_many_parts(cap) => "oversized: it has more than {cap.with_noun("part")}"
-    :part_too_large(cap) => "oversized: a part has more than {cap.with_noun("byte")}"
-    :unreadable(error) => "it can't be read: {error}"
-    :not_a_file => "it's a folder, a link or something else that isn't a plain file"
-    :not_a_form => "it isn't a saved form"
-    :no_known_field => "it has none of this census's questions"
-    :cut_short => "damaged: it's cut short"
-    :broken_boundaries => "damaged: its boundaries and its parts don't match"
-    :garbled_header => "damaged: a part's header isn't UTF-8"
-    :wiped_http_header => "damaged: an HTTP header has a zero byte"
-    :unnamed_part => "damaged: a part has no field name"
-    :unknown_encoding => "a part is in a transfer encoding that can't be read"
-    :not_text(name) => "damaged: the answer to {name} isn't UTF-8 text"
-    :malformed(detail) => "damaged: {detail}"
-  }
 }

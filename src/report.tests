@@ -37,7 +37,7 @@ test "a closed point isn't counted, and is no reason to call" {
   report = report_on(["id=A", "id=B", "id=B"], "0,accept,Q2,Won't say\n1,accept,Q2,No reply")
   expect outline(report)
     == ["Farm B: 1 point to settle", "Form: 1", "Form: 2", "Farm A: no call needed", "Form: 0"]
-  expect report.totals(small_census()).calls == 1
+  expect report.totals(small_census()).farms_to_call == 1
 }
 
 test "forms with no id aren't taken for the same farm" {
@@ -146,18 +146,9 @@ fn expect_gathered_by_hand(folder: [Sent]) {
   }
 
   expect outline(report, census) == to_call + others
-  calls = to_call.count(line => line.starts_with("Farm "))
-  expect report.text(census).lines()[2] == "{piles.size.with_noun("farm")}: {calls} to call."
-}
-
-test reason {
-  :not_a_form          => "it isn't a saved form"
-  :no_known_field      => "it has none of this census's questions"
-  :wiped_http_header   => "damaged: an HTTP header has a zero byte"
-  :unnamed_part        => "damaged: a part has no field name"
-  :unknown_encoding    => "a part is in a transfer encoding that can't be read"
-  :not_text("pump")    => "damaged: the answer to pump isn't UTF-8 text"
-  :malformed("a typo") => "damaged: a typo"
+  farms_to_call = to_call.count(line => line.starts_with("Farm "))
+  expect report.text(census).lines()[2]
+    == "{piles.size.with_noun("farm")}: {farms_to_call} to call."
 }
 
 test "what's written in a skipped question changes nothing that's printed" {

@@ -23,6 +23,26 @@ pub type Refusal =
   | not_text(Text)   // with the field's name
   | malformed(Text)  // with Go's reason
 
+pub fn Refusal.message(self) -> Text {
+  match self {
+    :too_large(cap) => "oversized: it has more than {cap.with_noun("byte")}"
+    :too_many_parts(cap) => "oversized: it has more than {cap.with_noun("part")}"
+    :part_too_large(cap) => "oversized: a part has more than {cap.with_noun("byte")}"
+    :unreadable(error) => "it can't be read: {error}"
+    :not_a_file => "it's a folder, a link or something else that isn't a plain file"
+    :not_a_form => "it isn't a saved form"
+    :no_known_field => "it has none of this census's questions"
+    :cut_short => "damaged: it's cut short"
+    :broken_boundaries => "damaged: its boundaries and its parts don't match"
+    :garbled_header => "damaged: a part's header isn't UTF-8"
+    :wiped_http_header => "damaged: an HTTP header has a zero byte"
+    :unnamed_part => "damaged: a part has no field name"
+    :unknown_encoding => "a part is in a transfer encoding that can't be read"
+    :not_text(name) => "damaged: the answer to {name} isn't UTF-8 text"
+    :malformed(detail) => "damaged: {detail}"
+  }
+}
+
 // Returns the parts of a saved form, which is a multipart body with or without its HTTP headers.
 // A form with several faults is refused for the first that's found, so the checks' order matters.
 pub fn open(saved: [u8], caps: Caps) -> List<Part> {

@@ -118,6 +118,16 @@ test "a form with two faults is refused for the one that comes first" {
   }
 }
 
+test Refusal.message {
+  :not_a_form          => "it isn't a saved form"
+  :no_known_field      => "it has none of this census's questions"
+  :wiped_http_header   => "damaged: an HTTP header has a zero byte"
+  :unnamed_part        => "damaged: a part has no field name"
+  :unknown_encoding    => "a part is in a transfer encoding that can't be read"
+  :not_text("pump")    => "damaged: the answer to pump isn't UTF-8 text"
+  :malformed("a typo") => "damaged: a typo"
+}
+
 fn encoded(encoding: Str, value: Str) -> Text { with_encoding(form_of("a={value}"), "a", encoding) }
 
 test "an encoding is undone or refused" {
