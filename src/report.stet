@@ -1,8 +1,9 @@
-// Gathers the sheets by farm, under a cover that accounts for every file.
+// Gathers the checked forms by farm, and puts the cover and the farms' sheets in order.
 import ./calls { Call }
 import ./cover { Totals, UnusedCall, WhyUnused }
 import ./differences { Replies }
 import ./farm_ids { FarmKey, Identity }
+import ./farms { Farm }
 import ./forms { CheckedForm }
 import ./pieces
 import ./questionnaire { Questionnaire }
@@ -34,13 +35,6 @@ pub type Report {
 
 // `farm` is none if the file was set aside. `text` is its sheet, or else its line on the cover.
 pub spec data File { name: Text, farm: FarmKey?, text: Text, points: Size, replies: Replies }
-
-type Farm {
-  heading: Text,
-  forms: List<Text> = [],
-  form_points: Size = 0,
-  replies: List<Replies> = [],
-}
 
 spec fn texts_under(farm: FarmKey?, files: [File]) -> List<Text> {
   files.filter(file => file.farm == farm).map(file => file.text)
@@ -196,42 +190,4 @@ fn Report.totals(self, census: Questionnaire) -> Totals {
     farms: @farms.size,
     farms_to_call: @farms_where(census, needs_call: true).size,
   }
-}
-
-fn Farm.points(self, census: Questionnaire) -> Int {
-  @form_points + differences.find(census, @replies).size
-}
-
-fn Farm.needs_call(self, census: Questionnaire) -> Bool { @points(census) > 0 }
-
-fn Farm.text(self, census: Questionnaire) -> Text {
-  claim result.starts_with(@banner(census))
-  claim result.contains(differences.points(census, @replies))
-  claim every form in @forms { result.contains(form) }
-
-  var top = @banner(census)
-  if @forms.size > 1 {
-    top.add("This farm has {@forms.size} forms. Each was checked by itself.\n\n")
-  }
-
-  divider = "\n{"-".repeat(72)}\n"
-  proof pieces.join_has_each(@forms, divider)
-  top + differences.points(census, @replies) + @forms.join(divider)
-}
-
-fn Farm.banner(self, census: Questionnaire) -> Text {
-  // A clerk is only told that no call is needed if the farm has no points.
-  claim result.ends_with(": no call needed\n") == (@points(census) <= 0)
-  claim if @points(census) > 0 {
-    result.ends_with(": {@points(census).with_noun("point")} to settle\n")
-  }
-
-  // In particular, never if two of its forms disagree, whatever has been closed.
-  claim if not differences.all_agree(census, @replies) {
-    not result.ends_with(": no call needed\n")
-  }
-
-  points = @points(census)
-  status = if points > 0 { "{points.with_noun("point")} to settle" } else { "no call needed" }
-  "\n{"=".repeat(72)}\n{@heading}: {status}\n"
 }
