@@ -28,8 +28,11 @@ pub fn Farm.text(self, census: Questionnaire) -> Text {
   }
 
   divider = "\n{"-".repeat(72)}\n"
+  above_forms = top + differences.points(census, @replies)
   proof pieces.join_has_each(@forms, divider)
-  top + differences.points(census, @replies) + @forms.join(divider)
+  proof pieces.joined_has_both(top, differences.points(census, @replies))
+  proof pieces.joined_has_both(above_forms, @forms.join(divider))
+  above_forms + @forms.join(divider)
 }
 
 fn Farm.banner(self, census: Questionnaire) -> Text {

@@ -28,9 +28,7 @@ pub type Report {
   claim @checked == @files.count(file => file.farm is not none)
 
   // A farm has the open points and the replies of just its own forms.
-  claim every key, farm in @farms {
-    farm.form_points == @files.filter(file => file.farm == key).sum(file => file.points)
-  }
+  claim every key, farm in @farms { farm.form_points == points_on(key, @files) }
   claim every key, farm in @farms { farm.replies == replies_from(key, @files) }
 
 // `farm` is none if the file was set aside. `text` is its sheet, or else its line on the cover.
@@ -40,8 +38,38 @@ spec fn texts_under(farm: FarmKey?, files: [File]) -> List<Text> {
   files.filter(file => file.farm == farm).map(file => file.text)
 }
 
+spec fn points_on(farm: FarmKey, files: [File]) -> Int {
+  files.filter(file => file.farm == farm).sum(file => file.points)
+}
+
 spec fn replies_from(farm: FarmKey, files: [File]) -> List<Replies> {
   files.filter(file => file.farm == farm).map(file => file.replies)
+}
+
+// One more file adds to its own farm, and to no other.
+proof fn adding_a_file(files: [File], last: File) {
+  claim every farm: FarmKey? {
+    texts_under(farm, files + [last])
+      == if last.farm == farm {
+        texts_under(farm, files) + [last.text]
+      } else {
+        texts_under(farm, files)
+      }
+  }
+
+  claim every farm: FarmKey {
+    points_on(farm, files + [last])
+      == points_on(farm, files) + if last.farm == farm { last.points } else { 0 }
+  }
+
+  claim every farm: FarmKey {
+    replies_from(farm, files + [last])
+      == if last.farm == farm {
+        replies_from(farm, files) + [last.replies]
+      } else {
+        replies_from(farm, files)
+      }
+  }
 }
 
 pub fn Report.new() -> Report {
@@ -67,7 +95,10 @@ pub fn Report.add_checked(edit self, census: Questionnaire, file_name: Str, form
   text = sheet.write(census, file_name, form)
   points = form.open_points()
   replies = differences.replies_on(file_name, form)
-  @files = proof_only(@files + [File { name: file_name, farm: key, text, points, replies }])
+  spec file = File { name: file_name, farm: key, text, points, replies }
+  proof adding_a_file(@files, file)
+  prove if not @farms.has(key) { @files.filter(each => each.farm == key).is_empty() }
+  @files = proof_only(@files + [file])
   @checked += 1
   edit farm = @farms.get_or_insert(key, Farm { heading })
   farm.forms.push(text)
