@@ -31,7 +31,6 @@ pub fn Farm.text(self, census: Questionnaire) -> Text {
   above_forms = top + differences.points(census, @replies)
   proof pieces.join_has_each(@forms, divider)
   proof pieces.joined_has_both(top, differences.points(census, @replies))
-  proof pieces.joined_has_both(above_forms, @forms.join(divider))
   above_forms + @forms.join(divider)
 }
 

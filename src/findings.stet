@@ -69,6 +69,7 @@ pub fn find(census: Questionnaire, sent: [List<Text>], steps: [Step]) -> List<Fi
   known = causes.of_questions(census.questions, steps)
   var found = List<Finding>()
   for at, question in census.questions {
+    // No problem is found twice.
     invariant found.all_distinct(finding => finding.problem)
     invariant every finding in found {
       question_of(finding.problem) is some(earlier) and earlier < at
